@@ -1,13 +1,17 @@
 // Who is calling, and which rows they may reach. A statement takes each table from one of these
 // functions, and the library adds the owner's condition, so a handler can't forget it.
 
+import error
 import json { Json }
 import keys
 import sql { Row }
 import server/auth
-import server/http { Staff }
+import server/db { Tx }
+import server/http { SignedIn, Staff }
+import server/owned
 import server/row_ids { Id }
-import server/tables
+import server/tables { Admits, OfTenant }
+import server/verbs
 
 // ## Accounts
 
@@ -25,16 +29,15 @@ Accounts is tables.OfMember {
 }
 
 pub Accounts is row_ids.Table {
-  Key = Int
   fn column() -> row_ids.Column { Accounts.whole().ids_in("id") }
 }
 
 pub data Account is Json, Row { id: Id<Accounts>, name: Text, role: Role }
 
 // The first migration adds this account.
-const admin_id: Str = "1"
+const admin_id: Str = "admin"
 
-data TokenOwner is Row { id: Int, role: Role }
+data TokenOwner is Row { id: Text, role: Role }
 
 // The admin's token is a setting. Every other is stored, as its hash.
 pub fn sign_in(request: http.SignInRequest, admin_token: keys.Key) -> auth.SignIn<Text> {
@@ -48,11 +51,88 @@ pub fn sign_in(request: http.SignInRequest, admin_token: keys.Key) -> auth.SignI
 
   auth.by_hash(request.bearer(), hash => {
     owner = Accounts.whole().find_by_token<TokenOwner>("token_hash", hash) else return :unknown
-    :found("{owner.id}", Int(owner.role))
+    :found(owner.id, Int(owner.role))
   })
 }
 
 // The admin's own is left out, so that it can't be given a token that outlasts the setting.
 pub fn accounts_for_admin(admin: Staff<Text>) -> sql.Writable<Accounts, sql.Everyone> {
   Accounts.whole().for_staff(admin).where("role <> 'admin'")
+}
+
+// ## Callers in a project
+// Each project is a tenant, and each of its members has their account's role there.
+
+data Membership is Row { role: Role }
+pub type Seats = tables.Seats<Membership>
+
+data InProject { project: Text }
+
+// Anyone on the project that the path names. They may read all of it. Others get 404.
+pub check Member { project: owned.Tenant, pub account_id: Text, role: Role }
+
+// In a write, this waits for the project's lock and holds it until the commit.
+fn admit_member(edit tx: Tx, by: SignedIn<Text>, given: InProject) -> Member {
+  (project, membership) = Seats.admit_in(edit tx, by.owner(), given.project)
+  Member { project, account_id: by.id, role: membership.role }
+}
+
+pub Member is verbs.Caller<Text> {
+  checks = ["member"]
+  may_write = false
+  fn admit(take by: SignedIn<Text>, given: InProject, edit tx: Tx) -> Member {
+    admit_member(edit tx, by, given)
+  }
+}
+
+pub check Designer { pub member: Member }
+
+pub Designer is verbs.Caller<Text> {
+  checks = ["member", "designer"]
+  fn admit(take by: SignedIn<Text>, given: InProject, edit tx: Tx) -> Designer {
+    member = admit_member(edit tx, by, given)
+    if member.role != :designer { fail error.forbidden("only a designer may do that") }
+    Designer { member }
+  }
+}
+
+// ## Projects
+
+pub type Projects {}
+
+Projects is tables.OfTenant {
+  name = "project"
+  tenant_column = "id"
+}
+
+pub Projects is row_ids.Table {
+  fn column() -> row_ids.Column { Projects.whole().ids_in("id") }
+}
+
+// Returns the place for a new project's row. The caller becomes its first designer.
+pub fn start_project(edit tx: Tx, caller: SignedIn<Text>) -> sql.Writable<Projects> {
+  if caller.role != Int(Role.designer) { fail error.forbidden("only a designer may do that") }
+  Projects.writable(owned.create_tenant(edit tx, caller.owner(), Role.designer.name))
+}
+
+pub fn projects_of(caller: SignedIn<Text>) -> sql.Rows<Projects> {
+  Projects.readable_in(Seats.tenants_of(caller.owner()))
+}
+
+pub fn Member.projects(self) -> sql.Rows<Projects> { Projects.readable(@project) }
+
+pub fn Member.people(self) -> sql.Rows<Account> {
+  Accounts.readable_of_members(Seats.members_of(@project))
+}
+
+pub fn Designer.seats(self) -> sql.Writable<Seats> { Seats.writable(@member.project) }
+
+data AccountRole is Row { role: Role }
+
+// A designer may add anyone whose id they know, apart from the admin, so this looks outside the
+// project.
+pub fn Designer.role_of(self, edit tx: Tx, account_id: Str) -> Role? {
+  found: sql.Rows<AccountRole> =
+    Accounts.whole().any_owner_read("id = {account_id} and role <> 'admin'")
+  tx.one<Role>("select role from {found}")
 }

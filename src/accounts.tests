@@ -11,7 +11,8 @@ test "only the admin hands out tokens, and a new token ends the last one" {
     expect dana.client.post("/accounts", `{"name":"bo","role":"owner"}`).status() == 403
     expect dana.client.post("/accounts/{dana.id}/token", "").status() == 403
 
-    expect admin().get("/accounts").json_at("items") == `[{"id":2,"name":"dana","role":"designer"}]`
+    listed = admin().get("/accounts")
+    expect listed.int_at("items.size") == 1 and listed.text_at("items.0.id") == dana.id
     expect admin().post("/accounts/{dana.id}/token", "").status() == 201
     expect dana.client.get("/accounts").status() == 401
   })
@@ -20,6 +21,6 @@ test "only the admin hands out tokens, and a new token ends the last one" {
 test "the setting is the only way to be the admin" {
   with_server(() => {
     expect admin().post("/accounts", `{"name":"bo","role":"admin"}`).status() == 400
-    expect admin().post("/accounts/1/token", "").status() == 404
+    expect admin().post("/accounts/admin/token", "").status() == 404
   })
 }

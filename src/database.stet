@@ -1,6 +1,7 @@
 // The tables, and the rules that the database keeps whichever route writes to them.
 import server/db
 import server/idempotency_sql
+import server/owned
 
 pub type Migrations {}
 
@@ -14,11 +15,22 @@ pub Migrations is db.Schema {
       "create_account",
       """
         create table account (
-          id bigserial primary key,
+          id text primary key default gen_random_uuid()::text,
           name text not null,
           role text not null check (role in ('owner', 'contractor', 'designer', 'admin')),
           token_hash bytea unique);
-        insert into account (name, role) values ('admin', 'admin')
+        insert into account (id, name, role) values ('admin', 'admin', 'admin')
+        """,
+    ),
+    owned.create_memberships_table,
+    db.step(
+      "create_project",
+      """
+        create table project (
+          id text primary key,
+          name text not null,
+          warranty_months integer not null check (warranty_months > 0),
+          created_at timestamptz not null default now())
         """,
     ),
   ]

@@ -19,10 +19,32 @@ fn with_token(name: Str, token: Str) -> TestClient {
 
 pub fn admin() -> TestClient { with_token("admin", admin_token) }
 
-pub data Person { id: Int, client: TestClient }
+pub data Person { id: Text, client: TestClient }
 
 pub fn add_person(name: Str, role: Str) -> Person {
   body = json.object().put("name", name).put("role", role).finish()
-  id = admin().post("/accounts", body).int_at("id")
+  id = admin().post("/accounts", body).text_at("id")
   Person { id, client: with_token(name, admin().post("/accounts/{id}/token", "").text_at("token")) }
+}
+
+// A project with one person in each role, and a warranty of 12 months.
+pub data Site { path: Text, designer: TestClient, contractor: TestClient, owner: TestClient }
+
+pub fn new_site(name: Str = "garden") -> Site {
+  designer = add_person("{name} designer", "designer").client
+  body = json.object().put("name", name).put("warranty_months", 12).finish()
+  path = "/projects/{designer.post("/projects", body).text_at("id")}"
+  contractor = add_person("{name} contractor", "contractor")
+  owner = add_person("{name} owner", "owner")
+  for id in [contractor.id, owner.id] {
+    expect designer.put("{path}/members/{id}", "").status() == 204
+  }
+
+  Site { path, designer, contractor: contractor.client, owner: owner.client }
+}
+
+pub fn Site.add_member(self, name: Str, role: Str) -> Person {
+  person = add_person(name, role)
+  expect @designer.put("{@path}/members/{person.id}", "").status() == 204
+  person
 }

@@ -1,0 +1,69 @@
+// A designer starts a project, and chooses who else is on it.
+import error
+import json { Json }
+import sql { Row }
+import server/db { Page, Tx }
+import server/http { Created, SignedIn }
+import server/owned
+import server/row
+import server/row_ids { Id }
+import server/verbs { Verbs }
+import ./access { Account, Designer, Member, Projects }
+import ./names { Name }
+
+pub fn add_routes(edit router: http.Router<Text>) {
+  router.read("GET /projects", list_projects)
+  router.change("POST /projects", add_project)
+  router.query("GET /projects/:project", show_project)
+  router.query("GET /projects/:project/members", list_members)
+  router.change("PUT /projects/:project/members/:account_id", add_member)
+  router.change("DELETE /projects/:project/members/:account_id", remove_member)
+}
+
+type Months = Int where 1 <= it <= 1200
+
+data NewProject is Json { name: Name, warranty_months: Months }
+
+pub data Project is Json, Row {
+  id: Id<Projects>,
+  name: Text,
+  warranty_months: Months,
+  created_at: Moment,
+}
+
+fn list_projects(caller: SignedIn<Text>, paging: owned.Wanted<100>) -> Page<Project> {
+  db.page<Project>(access.projects_of(caller), "created_at, id", paging.page())
+}
+
+fn add_project(caller: SignedIn<Text>, edit tx: Tx, new: NewProject) -> Created<Project> {
+  projects = access.start_project(edit tx, caller)
+  Created(row.required(tx.execute_one<Project>("""
+    insert into {projects} (name, warranty_months) values ({new.name}, {new.warranty_months})
+    returning *
+    """)))
+}
+
+pub fn show_project(member: Member, edit tx: Tx) -> Project {
+  row.required(tx.one<Project>("select * from {member.projects()}"))
+}
+
+fn list_members(member: Member, edit tx: Tx, paging: owned.Wanted<100>) -> Page<Account> {
+  tx.page<Account>(member.people(), "name, id", paging.page())
+}
+
+fn add_member(designer: Designer, edit tx: Tx, account_id: Str) {
+  role = error.found(designer.role_of(edit tx, account_id))
+  tx.execute("""
+    insert into {designer.seats()} (who, role) values ({account_id}, {role})
+    on conflict (tenant, who) do nothing
+    """)
+}
+
+// Whoever removes someone is a designer who stays, so a project always has one.
+fn remove_member(designer: Designer, edit tx: Tx, account_id: Str) {
+  if account_id == designer.member.account_id {
+    fail error.conflict("another designer has to remove you", code: "own_membership")
+  }
+
+  tx.must_change("delete from {designer.seats()} where who = {account_id}")
+}
