@@ -136,3 +136,38 @@ pub fn Designer.role_of(self, edit tx: Tx, account_id: Str) -> Role? {
     Accounts.whole().any_owner_read("id = {account_id} and role <> 'admin'")
   tx.one<Role>("select role from {found}")
 }
+
+// ## The design
+
+pub type SpeciesTable {}
+
+SpeciesTable is tables.OfTenant {
+  name = "species"
+  tenant_column = "project_id"
+}
+
+pub SpeciesTable is row_ids.Table {
+  Key = Int
+  fn column() -> row_ids.Column { SpeciesTable.whole().ids_in("id") }
+}
+
+pub fn Member.species(self) -> sql.Rows<SpeciesTable> { SpeciesTable.readable(@project) }
+
+pub fn Designer.species(self) -> sql.Writable<SpeciesTable> {
+  SpeciesTable.writable(@member.project)
+}
+
+pub type Beds {}
+
+Beds is tables.OfTenant {
+  name = "bed"
+  tenant_column = "project_id"
+}
+
+pub Beds is row_ids.Table {
+  Key = Int
+  fn column() -> row_ids.Column { Beds.whole().ids_in("id") }
+}
+
+pub fn Member.beds(self) -> sql.Rows<Beds> { Beds.readable(@project) }
+pub fn Designer.beds(self) -> sql.Writable<Beds> { Beds.writable(@member.project) }

@@ -33,5 +33,31 @@ pub Migrations is db.Schema {
           created_at timestamptz not null default now())
         """,
     ),
+    db.step(
+      "create_species",
+      """
+        create table species (
+          id bigserial primary key,
+          project_id text not null references project,
+          name text not null,
+          name_key text not null,
+          season_start text not null,
+          season_end text not null,
+          spread_cm integer not null check (spread_cm > 0),
+          unique (project_id, id),
+          unique (project_id, name_key))
+        """,
+    ),
+    db.step(
+      "create_bed",
+      """
+        create table bed (
+          id bigserial primary key,
+          project_id text not null references project,
+          name text not null,
+          spacing_cm integer not null check (spacing_cm > 0),
+          unique (project_id, id))
+        """,
+    ),
   ]
 }

@@ -12,11 +12,15 @@ import server/http
 import ./access { Role }
 import ./accounts
 import ./database
+import ./species
+import ./beds
 import ./projects
 
 fn add_routes(edit router: http.Router<Text>) {
   accounts.add_routes(edit router)
   projects.add_routes(edit router)
+  beds.add_routes(edit router)
+  species.add_routes(edit router)
   router.health("/healthz", () => true)
 }
 

@@ -10,6 +10,7 @@ import server/row_ids { Id }
 import server/verbs { Verbs }
 import ./access { Account, Designer, Member, Projects }
 import ./names { Name }
+import ./units { Months }
 
 pub fn add_routes(edit router: http.Router<Text>) {
   router.read("GET /projects", list_projects)
@@ -19,8 +20,6 @@ pub fn add_routes(edit router: http.Router<Text>) {
   router.change("PUT /projects/:project/members/:account_id", add_member)
   router.change("DELETE /projects/:project/members/:account_id", remove_member)
 }
-
-type Months = Int where 1 <= it <= 1200
 
 data NewProject is Json { name: Name, warranty_months: Months }
 

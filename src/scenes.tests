@@ -48,3 +48,27 @@ pub fn Site.add_member(self, name: Str, role: Str) -> Person {
   expect @designer.put("{@path}/members/{person.id}", "").status() == 204
   person
 }
+
+pub fn species_body(
+  name: Str,
+  spread_cm: Int = 40,
+  start: Str = "03-01",
+  end: Str = "05-31",
+) -> Text {
+  json.object()
+    .put("name", name)
+    .put("season_start", start)
+    .put("season_end", end)
+    .put("spread_cm", spread_cm)
+    .finish()
+}
+
+// Its season is March to May.
+pub fn Site.add_species(self, name: Str, spread_cm: Int = 40) -> Int {
+  @designer.post("{@path}/species", species_body(name, spread_cm)).int_at("id")
+}
+
+pub fn Site.add_bed(self, name: Str = "Border", spacing_cm: Int = 60) -> Int {
+  body = json.object().put("name", name).put("spacing_cm", spacing_cm).finish()
+  @designer.post("{@path}/beds", body).int_at("id")
+}
