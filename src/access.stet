@@ -171,3 +171,33 @@ pub Beds is row_ids.Table {
 
 pub fn Member.beds(self) -> sql.Rows<Beds> { Beds.readable(@project) }
 pub fn Designer.beds(self) -> sql.Writable<Beds> { Beds.writable(@member.project) }
+
+pub type Plantings {}
+
+Plantings is tables.OfTenant {
+  name = "planting"
+  tenant_column = "project_id"
+  fixed = ["bed_id", "species_id", "planted_on", "quantity"]
+}
+
+pub Plantings is row_ids.Table {
+  Key = Int
+  fn column() -> row_ids.Column { Plantings.whole().ids_in("id") }
+}
+
+pub fn Member.plantings(self) -> sql.Rows<Plantings> { Plantings.readable(@project) }
+pub fn Designer.plantings(self) -> sql.Writable<Plantings> { Plantings.writable(@member.project) }
+
+pub type Warranties {}
+
+Warranties is tables.OfTenant {
+  name = "warranty"
+  tenant_column = "project_id"
+  fixed = ["planting_id", "ends_on"]
+}
+
+pub fn Member.warranties(self) -> sql.Rows<Warranties> { Warranties.readable(@project) }
+
+pub fn Designer.warranties(self) -> sql.Writable<Warranties> {
+  Warranties.writable(@member.project)
+}

@@ -1,5 +1,6 @@
 // The tables, and the rules that the database keeps whichever route writes to them.
 import server/db
+import server/db_rules
 import server/idempotency_sql
 import server/owned
 
@@ -57,6 +58,39 @@ pub Migrations is db.Schema {
           name text not null,
           spacing_cm integer not null check (spacing_cm > 0),
           unique (project_id, id))
+        """,
+    ),
+    db.step(
+      "create_planting_and_warranty",
+      """
+        create table planting (
+          id bigserial primary key,
+          project_id text not null references project,
+          bed_id bigint not null,
+          species_id bigint not null,
+          planted_on date not null,
+          quantity integer not null check (quantity > 0),
+          remaining integer not null check (remaining between 0 and quantity),
+          unique (project_id, id),
+          foreign key (project_id, bed_id) references bed (project_id, id),
+          foreign key (project_id, species_id) references species (project_id, id));
+        create index planting_by_bed on planting (project_id, bed_id, id);
+        create index planting_by_species on planting (project_id, species_id);
+        create table warranty (
+          project_id text not null references project,
+          planting_id bigint not null,
+          ends_on date not null,
+          primary key (project_id, planting_id),
+          foreign key (project_id, planting_id) references planting (project_id, id)
+            on delete cascade)
+        """,
+    ),
+    db_rules.always(
+      "planting_has_warranty",
+      "planting",
+      """
+        exists (select 1 from warranty
+          where project_id = planting.project_id and planting_id = planting.id)
         """,
     ),
   ]

@@ -12,6 +12,8 @@ import server/http
 import ./access { Role }
 import ./accounts
 import ./database
+import ./plantings
+import ./warranties
 import ./species
 import ./beds
 import ./projects
@@ -21,6 +23,8 @@ fn add_routes(edit router: http.Router<Text>) {
   projects.add_routes(edit router)
   beds.add_routes(edit router)
   species.add_routes(edit router)
+  warranties.add_routes(edit router)
+  plantings.add_routes(edit router)
   router.health("/healthz", () => true)
 }
 

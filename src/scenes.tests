@@ -72,3 +72,26 @@ pub fn Site.add_bed(self, name: Str = "Border", spacing_cm: Int = 60) -> Int {
   body = json.object().put("name", name).put("spacing_cm", spacing_cm).finish()
   @designer.post("{@path}/beds", body).int_at("id")
 }
+
+pub fn planting_body(bed: Int, species: Int, quantity: Int, date: Str = "2027-04-01") -> Text {
+  json.object()
+    .put("bed_id", bed)
+    .put("species_id", species)
+    .put("quantity", quantity)
+    .put("planted_on", date)
+    .finish()
+}
+
+pub fn Site.plant(self, bed: Int, species: Int, quantity: Int, date: Str = "2027-04-01") -> Int {
+  @designer.post("{@path}/plantings", planting_body(bed, species, quantity, date)).int_at("id")
+}
+
+// What the owner is told is under warranty, with a line for each planting.
+pub fn Site.covered(self, query: Str = "") -> List<Text> {
+  reply = @owner.get("{@path}/warranties{query}")
+  List.filled_by(reply.int_at("items.size"), i => {
+    (plants, species) = (reply.int_at("items.{i}.plants"), reply.text_at("items.{i}.species"))
+    (bed, ends_on) = (reply.text_at("items.{i}.bed"), reply.text_at("items.{i}.ends_on"))
+    "{plants} {species} in {bed} to {ends_on}"
+  })
+}

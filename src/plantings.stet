@@ -1,0 +1,68 @@
+// A planting is a number of plants of one species, in one bed, on one date.
+import error
+import json { Json }
+import sql { Row }
+import server/db { Page, Tx }
+import server/http { Created }
+import server/owned
+import server/row
+import server/row_ids { Id }
+import server/verbs { Verbs }
+import ./access { Designer, Member, Plantings }
+import ./units { PlantingDate, Quantity }
+import ./beds
+import ./projects
+import ./species
+import ./warranties
+
+pub fn add_routes(edit router: http.Router<Text>) {
+  router.query("GET /projects/:project/plantings", list_plantings)
+  router.change("POST /projects/:project/plantings", add_planting)
+  router.query("GET /projects/:project/plantings/:id", show_planting)
+  router.change("DELETE /projects/:project/plantings/:id", remove_planting)
+}
+
+pub data Planting is Json, Row {
+  id: Id<Plantings>,
+  bed_id: Int,
+  species_id: Int,
+  planted_on: PlantingDate,
+  quantity: Quantity,
+  remaining: Size,  // how many of those haven't been replaced
+}
+
+fn list_plantings(member: Member, edit tx: Tx, paging: owned.Wanted<100>) -> Page<Planting> {
+  tx.page<Planting>(member.plantings(), "id", paging.page())
+}
+
+fn show_planting(member: Member, edit tx: Tx, id: Int) -> Planting {
+  error.found(tx.find<Planting>(member.plantings(), id))
+}
+
+data NewPlanting is Json {
+  bed_id: Int,
+  species_id: Int,
+  planted_on: PlantingDate,
+  quantity: Quantity,
+}
+
+fn add_planting(designer: Designer, edit tx: Tx, new: NewPlanting) -> Created<Planting> {
+  member = designer.member
+  _ = tx.find<beds.Bed>(member.beds(), new.bed_id) else fail error.not_found("there's no such bed")
+  _ = tx.find<species.Species>(member.species(), new.species_id)
+    else fail error.not_found("there's no such species")
+
+  planting = row.required(tx.execute_one<Planting>("""
+    insert into {designer.plantings()} (bed_id, species_id, planted_on, quantity, remaining)
+    values ({new.bed_id}, {new.species_id}, {new.planted_on}, {new.quantity}, {new.quantity})
+    returning *
+    """))
+  months = projects.show_project(member, edit tx).warranty_months
+  warranties.record(designer, edit tx, planting.id, warranties.end_of(new.planted_on, months))
+  Created(planting)
+}
+
+// This is for one that was entered by mistake. Its warranty goes with it.
+fn remove_planting(designer: Designer, edit tx: Tx, id: Int) {
+  tx.must_change("delete from {designer.plantings()} where id = {id}")
+}

@@ -1,0 +1,63 @@
+// Each planting has a warranty, which covers those of its plants that haven't been replaced.
+import json { Json }
+import sql { Row }
+import time { Date }
+import server/db { Page, Tx }
+import server/http
+import server/owned
+import server/row_ids { Id }
+import server/verbs { Verbs }
+import ./access { Designer, Member, Plantings }
+import ./units { Months, PlantingDate }
+
+pub fn add_routes(edit router: http.Router<Text>) {
+  router.query("GET /projects/:project/warranties", list_covered)
+}
+
+// Returns the last day of cover.
+pub fn end_of(planted_on: PlantingDate, months: Months) -> Date {
+  claim never panics
+  claim (result.year - planted_on.year) * 12 + result.month - planted_on.month == months
+  claim result.day == min(planted_on.day, time.days_in_month(result.year, result.month))
+
+  planted_on.plus_months(months) else panic("the types' ranges keep this in the calendar")
+}
+
+pub fn record(designer: Designer, edit tx: Tx, planting_id: Id<Plantings>, ends_on: Date) {
+  tx.execute(
+    "insert into {designer.warranties()} (planting_id, ends_on) values ({planting_id}, {ends_on})"
+  )
+}
+
+data Covered is Json, Row {
+  planting_id: Int,
+  bed_id: Int,
+  bed: Text,
+  species_id: Int,
+  species: Text,
+  plants: Int,
+  planted_on: Date,
+  ends_on: Date,
+}
+
+data Filter is http.Query { bed_id: Int? = none }
+
+fn list_covered(
+  member: Member,
+  edit tx: Tx,
+  filter: Filter,
+  paging: owned.Wanted<100>,
+) -> Page<Covered> {
+  today = time.date(Clock.now())
+  var rows: sql.Rows<Covered> = """
+    select warranty.planting_id, planting.bed_id, bed.name as bed, planting.species_id,
+      species.name as species, planting.remaining as plants, planting.planted_on, warranty.ends_on
+    from {member.warranties()}
+    join {member.plantings()} on planting.id = warranty.planting_id
+    join {member.beds()} on bed.id = planting.bed_id
+    join {member.species()} on species.id = planting.species_id
+    where planting.remaining > 0 and warranty.ends_on >= {today}
+    """
+  if filter.bed_id is some(bed_id) { rows = rows.where("bed_id = {bed_id}") }
+  tx.page<Covered>(rows, "planting_id", paging.page())
+}

@@ -1,0 +1,22 @@
+import server/scenarios { day, move_clock }
+import ./scenes { new_site, with_server }
+
+test "a warranty that would end on a day that its month lacks ends with that month" {
+  leap_day = Date { year: 2028, month: 2, day: 29 }
+  expect "{end_of(leap_day, 12)}" == "2029-02-28"
+  expect "{end_of(leap_day, 48)}" == "2032-02-29"
+}
+
+test "an owner sees which plants are covered in which beds, through their last day" with scenarios {
+  with_server(() => {
+    site = new_site()
+    (border, pond) = (site.add_bed("Border"), site.add_bed("Pond"))
+    _ = site.plant(border, site.add_species("Aster"), 10, "2026-03-01")
+    _ = site.plant(pond, site.add_species("Sedge"), 4, "2027-04-01")
+    expect site.covered() == ["10 Aster in Border to 2027-03-01", "4 Sedge in Pond to 2028-04-01"]
+    expect site.covered("?bed_id={border}") == ["10 Aster in Border to 2027-03-01"]
+
+    move_clock(day)
+    expect site.covered() == ["4 Sedge in Pond to 2028-04-01"]
+  })
+}
