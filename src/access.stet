@@ -201,3 +201,13 @@ pub fn Member.warranties(self) -> sql.Rows<Warranties> { Warranties.readable(@pr
 pub fn Designer.warranties(self) -> sql.Writable<Warranties> {
   Warranties.writable(@member.project)
 }
+
+pub type Quotas {}
+
+Quotas is tables.OfTenant {
+  name = "quota"
+  tenant_column = "project_id"
+}
+
+pub fn Member.quotas(self) -> sql.Rows<Quotas> { Quotas.readable(@project) }
+pub fn Designer.quotas(self) -> sql.Writable<Quotas> { Quotas.writable(@member.project) }

@@ -93,5 +93,25 @@ pub Migrations is db.Schema {
           where project_id = planting.project_id and planting_id = planting.id)
         """,
     ),
+    db.step(
+      "create_quota",
+      """
+        create table quota (
+          project_id text not null references project,
+          species_id bigint not null,
+          minimum integer not null check (minimum > 0),
+          primary key (project_id, species_id),
+          foreign key (project_id, species_id) references species (project_id, id))
+        """,
+    ),
+    db_rules.always(
+      "quota_is_met",
+      "quota",
+      """
+        minimum <= (select coalesce(sum(remaining), 0) from planting
+          where project_id = quota.project_id and species_id = quota.species_id)
+        """,
+      message: "the project would have fewer of a required native than its minimum",
+    ),
   ]
 }

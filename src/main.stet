@@ -12,6 +12,7 @@ import server/http
 import ./access { Role }
 import ./accounts
 import ./database
+import ./quotas
 import ./plantings
 import ./warranties
 import ./species
@@ -25,6 +26,7 @@ fn add_routes(edit router: http.Router<Text>) {
   species.add_routes(edit router)
   warranties.add_routes(edit router)
   plantings.add_routes(edit router)
+  quotas.add_routes(edit router)
   router.health("/healthz", () => true)
 }
 

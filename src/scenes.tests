@@ -2,7 +2,7 @@
 // clock. The clock starts on 2027-03-01.
 import json
 import server/db { Schema }
-import server/scenarios { TestClient, as_user }
+import server/scenarios { Reply, TestClient, as_user }
 import server/test_db
 import ./database
 import ./main
@@ -94,4 +94,8 @@ pub fn Site.covered(self, query: Str = "") -> List<Text> {
     (bed, ends_on) = (reply.text_at("items.{i}.bed"), reply.text_at("items.{i}.ends_on"))
     "{plants} {species} in {bed} to {ends_on}"
   })
+}
+
+pub fn Site.set_quota(self, species: Int, minimum: Int) -> Reply {
+  @designer.put("{@path}/quotas/{species}", json.object().put("minimum", minimum).finish())
 }
