@@ -1,0 +1,103 @@
+// The rules for replacing plants. They use no database, so the caller gathers the facts.
+import time { Date }
+import ./seasons { Season }
+import ./units { Centimeters, Months, PlantingDate, Quantity }
+import ./warranties
+
+// Some plants of one planting, and the other species that would take their places one for one.
+pub data Proposal {
+  quantity: Quantity,
+  planted_on: PlantingDate,
+  warranty_months: Months,
+
+  // The replacement, and its bed
+  season: Season,
+  spread_cm: Centimeters,
+  spacing_cm: Centimeters,
+
+  // The planting that gives way. Only its species loses plants, so no other quota can be broken.
+  remaining: Size,
+  quota: NativeCount?,
+  covered_through: Date,
+}
+
+pub data NativeCount { plants: Size, minimum: Quantity }
+
+pub type Obstacle = already_replaced | out_of_season | too_wide | below_quota
+
+// Returns every reason why this can't be approved.
+pub fn Proposal.obstacles(self) -> List<Obstacle> {
+  claim result.has(:already_replaced) == (@quantity > @remaining)
+  claim result.has(:out_of_season) == not @season.has(@planted_on)
+  claim result.has(:too_wide) == (@spread_cm > @spacing_cm)
+  claim result.has(:below_quota)
+    == (@quota is some(quota) and quota.plants < quota.minimum + @quantity)
+
+  var found = List<Obstacle>()
+  if @quantity > @remaining { found.push(:already_replaced) }
+  if not @season.has(@planted_on) { found.push(:out_of_season) }
+  if @spread_cm > @spacing_cm { found.push(:too_wide) }
+  if @quota is some(quota) and quota.plants - @quantity < quota.minimum { found.push(:below_quota) }
+  found
+}
+
+// What an approval saves. Only `Proposal.allow` can make one.
+pub check Swap {
+  pub quantity: Quantity,
+  pub planted_on: PlantingDate,
+  pub covered_through: Date,
+  pub left_in_place: Size,  // of the planting that gives way
+}
+
+pub fn Proposal.allow(self) -> Swap? {
+  claim (result is not none) == @obstacles().is_empty()
+
+  // It's planted in season, and when it's grown, it doesn't reach past halfway to the next plant.
+  claim if result is some(swap) {
+    swap.planted_on == @planted_on and @season.has(swap.planted_on)
+  }
+
+  claim if result is not none { @spread_cm <= @spacing_cm }
+
+  // The bed has as many plants as before, and the project still has enough of a required native.
+  claim if result is some(swap) {
+    swap.quantity == @quantity and swap.left_in_place + swap.quantity == @remaining
+  }
+
+  claim if result is some(swap) and @quota is some(quota) {
+    quota.plants - @remaining + swap.left_in_place >= quota.minimum
+  }
+
+  // The new plants get a full term, the owner loses no cover, and the contractor owes no more.
+  spec full_term = warranties.end_of(@planted_on, @warranty_months)
+  claim if result is some(swap) {
+    swap.covered_through >= full_term
+      and swap.covered_through >= @covered_through
+      and (swap.covered_through == full_term or swap.covered_through == @covered_through)
+  }
+
+  if not @obstacles().is_empty() { return none }
+
+  // A restart alone would cut the cover short if the replacement's date is the earlier one.
+  restarted = warranties.end_of(@planted_on, @warranty_months)
+  Swap {
+    quantity: @quantity,
+    planted_on: @planted_on,
+    covered_through: if restarted > @covered_through { restarted } else { @covered_through },
+    left_in_place: @remaining - @quantity,
+  }
+}
+
+pub fn Proposal.explain(self, obstacle: Obstacle) -> Text {
+  match obstacle {
+    :already_replaced => "it would replace {@quantity} of a planting that has {@remaining} left"
+    :out_of_season =>
+      "{@planted_on} is outside the replacement's planting season, {@season.start} to {@season.end}"
+    :too_wide =>
+      "the replacement spreads to {@spread_cm} cm, and the bed's spacing is {@spacing_cm} cm"
+    :below_quota => {
+      quota = @quota else panic("only a proposal with a quota can fall below it")
+      "it would take {@quantity} of the project's {quota.plants} plants of a required native, whose minimum is {quota.minimum}"
+    }
+  }
+}
