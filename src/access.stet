@@ -96,6 +96,17 @@ pub Designer is verbs.Caller<Text> {
   }
 }
 
+pub check Contractor { pub member: Member, author: auth.Owner }
+
+pub Contractor is verbs.Caller<Text> {
+  checks = ["member", "contractor"]
+  fn admit(take by: SignedIn<Text>, given: InProject, edit tx: Tx) -> Contractor {
+    member = admit_member(edit tx, by, given)
+    if member.role != :contractor { fail error.forbidden("only a contractor may do that") }
+    Contractor { member, author: by.owner() }
+  }
+}
+
 // ## Projects
 
 pub type Projects {}
@@ -211,3 +222,27 @@ Quotas is tables.OfTenant {
 
 pub fn Member.quotas(self) -> sql.Rows<Quotas> { Quotas.readable(@project) }
 pub fn Designer.quotas(self) -> sql.Writable<Quotas> { Quotas.writable(@member.project) }
+
+// ## Requests
+
+pub type Requests {}
+
+Requests is tables.OfAuthor {
+  name = "request"
+  tenant_column = "project_id"
+  author_column = "requested_by"
+  fixed = ["planting_id", "species_id", "quantity", "planted_on"]
+}
+
+pub Requests is row_ids.Table {
+  Key = Int
+  fn column() -> row_ids.Column { Requests.whole().ids_in("id") }
+}
+
+pub fn Member.requests(self) -> sql.Rows<Requests> { Requests.readable(@project) }
+
+pub fn Contractor.own_requests(self) -> sql.Writable<Requests> {
+  Requests.mine(@member.project, @author)
+}
+
+pub fn Designer.requests(self) -> tables.ByAnyone<Requests> { Requests.by_anyone(@member.project) }

@@ -113,5 +113,31 @@ pub Migrations is db.Schema {
         """,
       message: "the project would have fewer of a required native than its minimum",
     ),
+    db.step(
+      "create_request",
+      """
+        create table request (
+          id bigserial primary key,
+          project_id text not null references project,
+          planting_id bigint not null,
+          species_id bigint not null,
+          quantity integer not null check (quantity > 0),
+          planted_on date not null,
+          note text,
+          requested_by text not null,
+          requested_at timestamptz not null default now(),
+          status text not null default 'pending'
+            check (status in ('pending', 'approved', 'rejected', 'withdrawn')),
+          decided_by text check ((decided_by is null) = (status = 'pending')),
+          decided_at timestamptz check ((decided_at is null) = (status = 'pending')),
+          rejection_reason text check ((rejection_reason is not null) = (status = 'rejected')),
+          unique (project_id, id),
+          foreign key (project_id, planting_id) references planting (project_id, id),
+          foreign key (project_id, species_id) references species (project_id, id));
+        create index request_by_planting on request (project_id, planting_id);
+        create index request_by_status on request (project_id, status, id)
+        """,
+    ),
+    db_rules.on_update("request_is_decided_once", "request", "old.status = 'pending'"),
   ]
 }

@@ -12,6 +12,7 @@ import server/http
 import ./access { Role }
 import ./accounts
 import ./database
+import ./requests
 import ./quotas
 import ./plantings
 import ./warranties
@@ -27,6 +28,7 @@ fn add_routes(edit router: http.Router<Text>) {
   warranties.add_routes(edit router)
   plantings.add_routes(edit router)
   quotas.add_routes(edit router)
+  requests.add_routes(edit router)
   router.health("/healthz", () => true)
 }
 

@@ -64,5 +64,11 @@ fn add_planting(designer: Designer, edit tx: Tx, new: NewPlanting) -> Created<Pl
 
 // This is for one that was entered by mistake. Its warranty goes with it.
 fn remove_planting(designer: Designer, edit tx: Tx, id: Int) {
+  request =
+    tx.one<Int>("select id from {designer.member.requests()} where planting_id = {id} limit 1")
+  if request is some(request_id) {
+    fail error.conflict("request {request_id} refers to that planting", code: "in_use")
+  }
+
   tx.must_change("delete from {designer.plantings()} where id = {id}")
 }

@@ -99,3 +99,37 @@ pub fn Site.covered(self, query: Str = "") -> List<Text> {
 pub fn Site.set_quota(self, species: Int, minimum: Int) -> Reply {
   @designer.put("{@path}/quotas/{species}", json.object().put("minimum", minimum).finish())
 }
+
+pub fn request_body(planting: Int, species: Int, quantity: Int, date: Str = "2027-05-01") -> Text {
+  json.object()
+    .put("planting_id", planting)
+    .put("species_id", species)
+    .put("quantity", quantity)
+    .put("planted_on", date)
+    .finish()
+}
+
+// Returns the new request's path.
+pub fn Site.ask(
+  self,
+  planting: Int,
+  species: Int,
+  quantity: Int,
+  date: Str = "2027-05-01",
+) -> Text {
+  reply = @contractor.post("{@path}/requests", request_body(planting, species, quantity, date))
+  "{@path}/requests/{reply.int_at("id")}"
+}
+
+pub fn obstacles(reply: Reply) -> List<Text> {
+  List.filled_by(reply.int_at("obstacles.size"), i => reply.text_at("obstacles.{i}.code"))
+}
+
+// A site with a planting of ten asters on 2027-04-01, in a border where sedge would fit too.
+pub data Garden { site: Site, bed: Int, aster: Int, sedge: Int, asters: Int }
+
+pub fn new_garden(name: Str = "garden") -> Garden {
+  site = new_site(name)
+  (bed, aster, sedge) = (site.add_bed(), site.add_species("Aster"), site.add_species("Sedge"))
+  Garden { asters: site.plant(bed, aster, 10), site, bed, aster, sedge }
+}

@@ -1,4 +1,5 @@
 // The rules for replacing plants. They use no database, so the caller gathers the facts.
+import json { Json }
 import time { Date }
 import ./seasons { Season }
 import ./units { Centimeters, Months, PlantingDate, Quantity }
@@ -24,6 +25,7 @@ pub data Proposal {
 pub data NativeCount { plants: Size, minimum: Quantity }
 
 pub type Obstacle = already_replaced | out_of_season | too_wide | below_quota
+pub Obstacle is Json
 
 // Returns every reason why this can't be approved.
 pub fn Proposal.obstacles(self) -> List<Obstacle> {

@@ -5,6 +5,7 @@ import time { Date }
 import server/db { Page, Tx }
 import server/http
 import server/owned
+import server/row
 import server/row_ids { Id }
 import server/verbs { Verbs }
 import ./access { Designer, Member, Plantings }
@@ -26,6 +27,12 @@ pub fn end_of(planted_on: PlantingDate, months: Months) -> Date {
 pub fn record(designer: Designer, edit tx: Tx, planting_id: Id<Plantings>, ends_on: Date) {
   tx.execute(
     "insert into {designer.warranties()} (planting_id, ends_on) values ({planting_id}, {ends_on})"
+  )
+}
+
+pub fn last_day(member: Member, edit tx: Tx, planting_id: Int) -> Date {
+  row.required(
+    tx.one<Date>("select ends_on from {member.warranties()} where planting_id = {planting_id}")
   )
 }
 

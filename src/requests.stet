@@ -1,0 +1,174 @@
+// A contractor asks to replace some of a planting with another species. The request is pending
+// until a designer decides it or its author withdraws it, and after that it never changes.
+import error
+import format
+import json { Json }
+import sql { Row }
+import server/db { Page, Tx }
+import server/http { Created }
+import server/owned
+import server/row
+import server/row_ids { Id }
+import server/verbs { Verbs }
+import ./access { Contractor, Designer, Member, Requests }
+import ./beds { Bed }
+import ./plantings { Planting }
+import ./projects
+import ./quotas
+import ./species { Species }
+import ./swaps { NativeCount, Obstacle, Proposal }
+import ./units { PlantingDate, Quantity }
+import ./warranties
+
+pub fn add_routes(edit router: http.Router<Text>) {
+  router.query("GET /projects/:project/requests", list_requests)
+  router.change("POST /projects/:project/requests", add_request)
+  router.query("GET /projects/:project/requests/:id", show_request)
+  router.change("POST /projects/:project/requests/:id/reject", reject)
+  router.change("POST /projects/:project/requests/:id/withdraw", withdraw)
+}
+
+pub type Status = pending | approved | rejected | withdrawn
+pub Status is Json, Row
+
+pub data Request is Json, Row {
+  id: Id<Requests>,
+  planting_id: Int,
+  species_id: Int,  // the replacement's
+  quantity: Quantity,
+  planted_on: PlantingDate,
+  note: Text?,
+  requested_by: Text,
+  requested_at: Moment,
+  status: Status,
+  decided_by: Text?,
+  decided_at: Moment?,
+  rejection_reason: Text?,
+}
+
+fn find(member: Member, edit tx: Tx, id: Int) -> Request {
+  error.found(tx.find<Request>(member.requests(), id))
+}
+
+pub fn find_pending(member: Member, edit tx: Tx, id: Int) -> Request {
+  request = find(member, edit tx, id)
+  if request.status != :pending {
+    fail error.conflict("that request is already {request.status}", code: "already_decided")
+  }
+
+  request
+}
+
+// ## What stands in a request's way
+
+// Gathers what the rules need to know, as it is now. Foreign keys keep each of these rows in place.
+pub fn Request.proposal(self, member: Member, edit tx: Tx) -> Proposal {
+  planting = row.required(tx.find<Planting>(member.plantings(), @planting_id))
+  replacement = row.required(tx.find<Species>(member.species(), @species_id))
+  quota = quotas.find(member, edit tx, planting.species_id)
+  Proposal {
+    quantity: @quantity,
+    planted_on: @planted_on,
+    warranty_months: projects.show_project(member, edit tx).warranty_months,
+    season: replacement.season(),
+    spread_cm: replacement.spread_cm,
+    spacing_cm: row.required(tx.find<Bed>(member.beds(), planting.bed_id)).spacing_cm,
+    remaining: planting.remaining,
+    quota: quota.map(found => NativeCount { plants: found.plants, minimum: found.minimum }),
+    covered_through: warranties.last_day(member, edit tx, @planting_id),
+  }
+}
+
+pub data Explained is Json { code: Obstacle, message: Text }
+pub Explained is row_ids.Searchable { skip message }
+
+pub fn explain(proposal: Proposal) -> List<Explained> {
+  proposal.obstacles().map(code => Explained { code, message: proposal.explain(code) })
+}
+
+// Only a pending request has obstacles. They aren't stored, since other decisions change them.
+data Reviewed is Json { request: format.Flat<Request>, obstacles: List<Explained>? }
+
+fn review(member: Member, edit tx: Tx, request: Request) -> Reviewed {
+  obstacles = if request.status == :pending {
+    explain(request.proposal(member, edit tx))
+  } else {
+    none
+  }
+
+  Reviewed { request: format.Flat(request), obstacles }
+}
+
+// ## Routes
+
+data Filter is http.Query { status: Status? = none }
+
+fn list_requests(
+  member: Member,
+  edit tx: Tx,
+  filter: Filter,
+  paging: owned.Wanted<100>,
+) -> Page<Request> {
+  var rows = member.requests()
+  if filter.status is some(status) { rows = rows.where("status = {status}") }
+  tx.page<Request>(rows, "id", paging.page())
+}
+
+fn show_request(member: Member, edit tx: Tx, id: Int) -> Reviewed {
+  review(member, edit tx, find(member, edit tx, id))
+}
+
+type Remark = Text
+  where not it.is_blank() and it.char_count() <= 2000,
+    "must have 1 to 2,000 characters, and not be blank"
+
+data NewRequest is Json {
+  planting_id: Int,
+  species_id: Int,
+  quantity: Quantity,
+  planted_on: PlantingDate,
+  note: Remark? = none,
+}
+
+// It's saved even if it has obstacles, since the designer may change what stands in its way.
+fn add_request(contractor: Contractor, edit tx: Tx, new: NewRequest) -> Created<Reviewed> {
+  member = contractor.member
+  planting = tx.find<Planting>(member.plantings(), new.planting_id)
+    else fail error.not_found("there's no such planting")
+  _ = tx.find<Species>(member.species(), new.species_id)
+    else fail error.not_found("there's no such species")
+  if new.species_id == planting.species_id {
+    fail error.bad_request("the replacement has to be another species", code: "same_species")
+  }
+
+  request = row.required(tx.execute_one<Request>("""
+    insert into {contractor.own_requests()} (planting_id, species_id, quantity, planted_on, note)
+    values ({new.planting_id}, {new.species_id}, {new.quantity}, {new.planted_on}, {new.note})
+    returning *
+    """))
+  Created(review(member, edit tx, request))
+}
+
+data Rejection is Json { reason: Remark }
+
+fn reject(designer: Designer, edit tx: Tx, id: Int, rejection: Rejection) -> Request {
+  _ = find_pending(designer.member, edit tx, id)
+  tx.must_change("""
+    update {designer.requests()}
+    set status = 'rejected', rejection_reason = {rejection.reason},
+      decided_by = {designer.member.account_id}, decided_at = now()
+    where id = {id}
+    """)
+  find(designer.member, edit tx, id)
+}
+
+// Another contractor's request gets 404.
+fn withdraw(contractor: Contractor, edit tx: Tx, id: Int) -> Request {
+  _ = find_pending(contractor.member, edit tx, id)
+  tx.must_change("""
+    update {contractor.own_requests()}
+    set status = 'withdrawn', decided_by = {contractor.member.account_id}, decided_at = now()
+    where id = {id}
+    """)
+  find(contractor.member, edit tx, id)
+}
