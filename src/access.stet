@@ -188,7 +188,7 @@ pub type Plantings {}
 Plantings is tables.OfTenant {
   name = "planting"
   tenant_column = "project_id"
-  fixed = ["bed_id", "species_id", "planted_on", "quantity"]
+  fixed = ["bed_id", "species_id", "planted_on", "quantity", "replaced_id", "original_id"]
 }
 
 pub Plantings is row_ids.Table {

@@ -139,5 +139,30 @@ pub Migrations is db.Schema {
         """,
     ),
     db_rules.on_update("request_is_decided_once", "request", "old.status = 'pending'"),
+    db.step(
+      "add_replacements",
+      """
+        alter table planting
+          add replaced_id bigint,
+          add original_id bigint check ((original_id is null) = (replaced_id is null)),
+          add foreign key (project_id, replaced_id) references planting (project_id, id),
+          add foreign key (project_id, original_id) references planting (project_id, id);
+        create index planting_by_replaced on planting (project_id, replaced_id);
+        create index planting_by_original on planting (project_id, original_id);
+        alter table request
+          add replacement_id bigint check ((replacement_id is not null) = (status = 'approved')),
+          add unique (project_id, replacement_id),
+          add foreign key (project_id, replacement_id) references planting (project_id, id)
+        """,
+    ),
+    db_rules.always(
+      "plants_are_replaced_once",
+      "planting",
+      """
+        quantity - remaining = (select coalesce(sum(quantity), 0) from request
+          where project_id = planting.project_id and planting_id = planting.id
+            and status = 'approved')
+        """,
+    ),
   ]
 }

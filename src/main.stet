@@ -12,6 +12,7 @@ import server/http
 import ./access { Role }
 import ./accounts
 import ./database
+import ./approvals
 import ./requests
 import ./quotas
 import ./plantings
@@ -29,6 +30,7 @@ fn add_routes(edit router: http.Router<Text>) {
   plantings.add_routes(edit router)
   quotas.add_routes(edit router)
   requests.add_routes(edit router)
+  approvals.add_routes(edit router)
   router.health("/healthz", () => true)
 }
 

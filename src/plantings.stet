@@ -29,6 +29,10 @@ pub data Planting is Json, Row {
   planted_on: PlantingDate,
   quantity: Quantity,
   remaining: Size,  // how many of those haven't been replaced
+
+  // For a replacement, the planting that it took over from, and the first in that chain of swaps.
+  replaced_id: Int?,
+  original_id: Int?,
 }
 
 fn list_plantings(member: Member, edit tx: Tx, paging: owned.Wanted<100>) -> Page<Planting> {
@@ -64,8 +68,10 @@ fn add_planting(designer: Designer, edit tx: Tx, new: NewPlanting) -> Created<Pl
 
 // This is for one that was entered by mistake. Its warranty goes with it.
 fn remove_planting(designer: Designer, edit tx: Tx, id: Int) {
-  request =
-    tx.one<Int>("select id from {designer.member.requests()} where planting_id = {id} limit 1")
+  request = tx.one<Int>("""
+    select id from {designer.member.requests()}
+    where planting_id = {id} or replacement_id = {id} order by id limit 1
+    """)
   if request is some(request_id) {
     fail error.conflict("request {request_id} refers to that planting", code: "in_use")
   }

@@ -44,9 +44,10 @@ pub data Request is Json, Row {
   decided_by: Text?,
   decided_at: Moment?,
   rejection_reason: Text?,
+  replacement_id: Int?,  // the planting that its approval made
 }
 
-fn find(member: Member, edit tx: Tx, id: Int) -> Request {
+pub fn find(member: Member, edit tx: Tx, id: Int) -> Request {
   error.found(tx.find<Request>(member.requests(), id))
 }
 

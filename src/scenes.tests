@@ -133,3 +133,5 @@ pub fn new_garden(name: Str = "garden") -> Garden {
   (bed, aster, sedge) = (site.add_bed(), site.add_species("Aster"), site.add_species("Sedge"))
   Garden { asters: site.plant(bed, aster, 10), site, bed, aster, sedge }
 }
+
+pub fn Site.approve(self, request: Str) -> Reply { @designer.post("{request}/approve", "") }

@@ -1,0 +1,68 @@
+// Approving a request replaces the plants. Admitting the designer has locked the project, so the
+// facts that the rules are given are still true at the commit.
+import json { Json }
+import server/db { Tx }
+import server/http
+import server/row
+import server/row_ids { Id }
+import server/verbs { Verbs }
+import ./access { Designer, Plantings }
+import ./plantings { Planting }
+import ./requests { Explained, Request }
+import ./swaps { Swap }
+import ./warranties
+
+pub fn add_routes(edit router: http.Router<Text>) {
+  router.change("POST /projects/:project/requests/:id/approve", approve)
+}
+
+type Outcome = approved(Request) | blocked(List<Explained>)
+
+// The same fields as any other error, and the obstacles too.
+data Refusal is Json { error: Literal, code: Literal, obstacles: List<Explained> }
+
+Outcome is http.Reply {
+  fn respond(take self) -> http.Response {
+    match take self {
+      :approved(request) => http.json(200, json.encode(request))
+      :blocked(obstacles) => {
+        refusal = Refusal { error: "that request can't be approved", code: "blocked", obstacles }
+        http.json(409, json.encode(refusal))
+      }
+    }
+  }
+}
+
+// A blocked request stays pending, since a later swap or a change of design may clear its way.
+fn approve(designer: Designer, edit tx: Tx, id: Int) -> Outcome {
+  request = requests.find_pending(designer.member, edit tx, id)
+  proposal = request.proposal(designer.member, edit tx)
+  swap = proposal.allow() else return :blocked(requests.explain(proposal))
+  :approved(carry_out(designer, edit tx, request, swap))
+}
+
+fn carry_out(designer: Designer, edit tx: Tx, request: Request, swap: Swap) -> Request {
+  rows = designer.plantings()
+  replaced = row.required(tx.execute_one<Planting>("""
+    update {rows} set remaining = {swap.left_in_place} where id = {request.planting_id}
+    returning *
+    """))
+
+  original_id = replaced.original_id else request.planting_id
+  replacement_id = row.required(tx.execute_one<Id<Plantings>>("""
+    insert into {rows}
+      (bed_id, species_id, planted_on, quantity, remaining, replaced_id, original_id)
+    values ({replaced.bed_id}, {request.species_id}, {swap.planted_on}, {swap.quantity},
+      {swap.quantity}, {replaced.id}, {original_id})
+    returning id
+    """))
+  warranties.record(designer, edit tx, replacement_id, swap.covered_through)
+
+  tx.must_change("""
+    update {designer.requests()}
+    set status = 'approved', replacement_id = {replacement_id},
+      decided_by = {designer.member.account_id}, decided_at = now()
+    where id = {request.id}
+    """)
+  requests.find(designer.member, edit tx, request.id.value)
+}
