@@ -45,6 +45,12 @@ data Covered is Json, Row {
   plants: Int,
   planted_on: Date,
   ends_on: Date,
+
+  // For a replacement, what it took over from, and what stood there before any swap.
+  replaced_id: Int?,
+  replaced_species: Text?,
+  original_id: Int?,
+  original_species: Text?,
 }
 
 data Filter is http.Query { bed_id: Int? = none }
@@ -58,11 +64,17 @@ fn list_covered(
   today = time.date(Clock.now())
   var rows: sql.Rows<Covered> = """
     select warranty.planting_id, planting.bed_id, bed.name as bed, planting.species_id,
-      species.name as species, planting.remaining as plants, planting.planted_on, warranty.ends_on
+      species.name as species, planting.remaining as plants, planting.planted_on, warranty.ends_on,
+      planting.replaced_id, replaced_species.name as replaced_species,
+      planting.original_id, original_species.name as original_species
     from {member.warranties()}
     join {member.plantings()} on planting.id = warranty.planting_id
     join {member.beds()} on bed.id = planting.bed_id
     join {member.species()} on species.id = planting.species_id
+    left join {member.plantings()} replaced on replaced.id = planting.replaced_id
+    left join {member.species()} replaced_species on replaced_species.id = replaced.species_id
+    left join {member.plantings()} original on original.id = planting.original_id
+    left join {member.species()} original_species on original_species.id = original.species_id
     where planting.remaining > 0 and warranty.ends_on >= {today}
     """
   if filter.bed_id is some(bed_id) { rows = rows.where("bed_id = {bed_id}") }

@@ -20,3 +20,24 @@ test "an owner sees which plants are covered in which beds, through their last d
     expect site.covered() == ["4 Sedge in Pond to 2028-04-01"]
   })
 }
+
+test "the warranty follows a chain of swaps, and remembers where it began" with scenarios {
+  with_server(() => {
+    garden = scenes.new_garden()
+    site = garden.site
+    fern = site.add_species("Fern")
+    sedges = site.approve(site.ask(garden.asters, garden.sedge, 10)).int_at("replacement_id")
+    ferns = site.approve(site.ask(sedges, fern, 10, "2027-05-20")).int_at("replacement_id")
+    expect site.covered() == ["10 Fern in Border to 2028-05-20"]
+
+    // This one is dated earlier, so it keeps the cover that it took over.
+    _ = site.approve(site.ask(ferns, garden.sedge, 3, "2026-03-01"))
+    expect site.covered() == ["7 Fern in Border to 2028-05-20", "3 Sedge in Border to 2028-05-20"]
+
+    listed = site.owner.get("{site.path}/warranties")
+    expect listed.int_at("items.1.replaced_id") == ferns
+    expect listed.text_at("items.1.replaced_species") == "Fern"
+    expect listed.int_at("items.1.original_id") == garden.asters
+    expect listed.text_at("items.1.original_species") == "Aster"
+  })
+}
