@@ -1,0 +1,54 @@
+// Tests of the whole server. Those of one feature are beside its module.
+import server/access_test { Customer }
+import server/request_search
+import server/scenarios
+import ./scenes { new_garden, with_server }
+
+with scenarios
+
+// A project that has been through each kind of change, with requests still to decide.
+fn set_up_project(name: Str) -> Customer {
+  garden = new_garden(name)
+  site = garden.site
+  spare = site.add_member("{name} spare", "designer")
+  fern = site.add_species("{name} fern")
+  _ = site.plant(site.add_bed("{name} pond"), fern, 2)
+  _ = site.set_quota(garden.aster, 6)
+  _ = site.approve(site.ask(garden.asters, garden.sedge, 2))
+  _ = site.designer.post("{site.ask(garden.asters, fern, 1)}/reject", `{"reason":"No"}`)
+  _ = site.contractor.post("{site.ask(garden.asters, fern, 1)}/withdraw", "")
+  for _ in 0..2 { _ = site.ask(garden.asters, fern, 2) }
+
+  Customer {
+    people: [site.designer, site.contractor, site.owner],
+    staff: [scenes.admin()],
+    staff_only: ["/accounts/*"],
+    refused: [
+      (site.owner, "POST PUT DELETE /projects/*"),
+      (
+        site.contractor,
+        "POST PUT DELETE /projects/* except /projects/:project/requests /projects/:project/requests/:id/withdraw",
+      ),
+    ],
+    leavers: [
+      (spare.client, site.designer.new_request("DELETE", "{site.path}/members/{spare.id}", "")),
+    ],
+  }
+}
+
+// This finds each route by itself, including any that's added later.
+test "each route keeps projects apart, and each role to its own work" {
+  set_time_limit(10m)
+  access_test.run(with_server, set_up_project, [
+    // A designer may add any account whose id they've been given.
+    :shared_input("PUT /projects/:project/members/:account_id", "account_id"),
+
+    // The admin's call would sign the set-up's people out. accounts.tests covers it.
+    :untested("POST /accounts/:id/token"),
+  ])
+}
+
+test "no run of requests gets a 500" (seed: request_search.Seed) {
+  set_time_limit(10m)
+  request_search.run(with_server, seed, set_up_project)
+}
