@@ -1,0 +1,142 @@
+#!/usr/bin/env python3
+"""Runs two copies of the built server on one database, races them, and sends the largest inputs."""
+import json
+import os
+import subprocess
+import time
+import urllib.error
+import urllib.request
+from concurrent.futures import ThreadPoolExecutor
+
+ADMIN = "the-admin-token-for-this-script"
+PORTS = [int(os.environ["PORT"]), int(os.environ["PORT"]) + 1]
+HTTP = urllib.request.build_opener(urllib.request.ProxyHandler({}))
+
+
+def call(token, method, path, body=None, copy=0):
+    request = urllib.request.Request(
+        f"http://127.0.0.1:{PORTS[copy]}{path}",
+        method=method,
+        data=None if body is None else json.dumps(body).encode(),
+        headers={"authorization": f"Bearer {token}", "content-type": "application/json"},
+    )
+    try:
+        reply = HTTP.open(request, timeout=60)
+    except urllib.error.HTTPError as refusal:
+        reply = refusal
+    with reply:
+        return reply.status, json.loads(reply.read() or "null")
+
+
+def ok(*arguments):
+    status, body = call(*arguments)
+    assert 200 <= status < 300, (arguments, status, body)
+    return body
+
+
+def start(copy):
+    settings = {**os.environ, "PORT": str(PORTS[copy]), "ADMIN_TOKEN": ADMIN}
+    with open(f"server{copy}.log", "a") as log:
+        return subprocess.Popen([os.environ["PROGRAM"]], env=settings, stdout=log, stderr=log)
+
+
+def wait_for(copy):
+    deadline = time.monotonic() + 60
+    while time.monotonic() < deadline:
+        try:
+            if call(ADMIN, "GET", "/accounts", None, copy)[0] == 200:
+                return
+        except OSError:
+            pass
+        time.sleep(0.1)
+    raise SystemExit("the server didn't start:\n" + open(f"server{copy}.log").read())
+
+
+class Project:
+    def __init__(self, name, warranty_months=12):
+        ids, self.tokens = {}, {}
+        for role in ["designer", "contractor", "owner"]:
+            ids[role] = ok(ADMIN, "POST", "/accounts", {"name": name, "role": role})["id"]
+            self.tokens[role] = ok(ADMIN, "POST", f"/accounts/{ids[role]}/token")["token"]
+        body = {"name": name, "warranty_months": warranty_months}
+        self.path = "/projects/" + ok(self.tokens["designer"], "POST", "/projects", body)["id"]
+        for role in ["contractor", "owner"]:
+            self.send("designer", "PUT", f"/members/{ids[role]}")
+
+    def send(self, role, method, path, body=None):
+        return ok(self.tokens[role], method, self.path + path, body)
+
+    def add(self, path, **body):
+        role = "contractor" if path == "/requests" else "designer"
+        return self.send(role, "POST", path, body)["id"]
+
+    def add_species(self, name, spread_cm=40):
+        return self.add(
+            "/species", name=name, season_start="01-01", season_end="12-31", spread_cm=spread_cm
+        )
+
+    def covered(self):
+        page = self.send("owner", "GET", "/warranties")
+        items = page["items"]
+        while page.get("next"):
+            page = self.send("owner", "GET", f"/warranties?after={page['next']}")
+            items += page["items"]
+        return items
+
+
+def race_for_a_quota():
+    """Each of 120 requests would pass alone, and the quota has room for 45."""
+    project = Project("race")
+    bed = project.add("/beds", name="Border", spacing_cm=60)
+    aster, sedge = project.add_species("Aster"), project.add_species("Sedge")
+    one = {"quantity": 1, "planted_on": "2900-04-01"}
+    plantings = [project.add("/plantings", bed_id=bed, species_id=aster, **one) for _ in range(120)]
+    project.send("designer", "PUT", f"/quotas/{aster}", {"minimum": 75})
+    requests = [project.add("/requests", planting_id=p, species_id=sedge, **one) for p in plantings]
+
+    def approve(request):
+        path = f"{project.path}/requests/{request}/approve"
+        return call(project.tokens["designer"], "POST", path, None, request % 2)
+
+    with ThreadPoolExecutor(24) as pool:
+        replies = list(pool.map(approve, requests))
+    refusals = [body for status, body in replies if status != 200]
+    assert len(refusals) == 75, len(refusals)
+    for refusal in refusals:
+        assert [each["code"] for each in refusal["obstacles"]] == ["below_quota"], refusal
+    assert sorted(item["species"] for item in project.covered()) == ["Aster"] * 75 + ["Sedge"] * 45
+
+
+def swap_the_largest_planting_many_times():
+    """Every field is at its limit, through a chain of 200 swaps."""
+    name = "\N{HERB}" * 200
+    project = Project(name, warranty_months=1200)
+    bed = project.add("/beds", name=name, spacing_cm=100_000)
+    original, *others = [project.add_species(each, 100_000) for each in [name, "Sedge", "Fern"]]
+    most = {"quantity": 1_000_000, "planted_on": "2999-12-31"}
+    first = planting = project.add("/plantings", bed_id=bed, species_id=original, **most)
+    for turn in range(200):
+        request = project.add(
+            "/requests", planting_id=planting, species_id=others[turn % 2], note=name * 10, **most
+        )
+        planting = project.send("designer", "POST", f"/requests/{request}/approve")["replacement_id"]
+
+    [item] = project.covered()
+    assert (item["planting_id"], item["plants"]) == (planting, 1_000_000), item
+    assert (item["species"], item["replaced_species"]) == ("Fern", "Sedge"), item
+    assert (item["original_id"], item["original_species"]) == (first, name), item
+    assert item["ends_on"] == "3099-12-31", item
+    assert len(project.send("owner", "GET", "/requests")["items"]) == 100
+
+
+if __name__ == "__main__":
+    servers = [start(0), start(1)]
+    try:
+        wait_for(0)
+        wait_for(1)
+        race_for_a_quota()
+        swap_the_largest_planting_many_times()
+    finally:
+        for server in servers:
+            server.terminate()
+            server.wait()
