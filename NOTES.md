@@ -19,3 +19,21 @@
 5. My warranty follows each replacement through any chain of swaps, and still says what was there
    originally. The replaced plant stops being covered, and no swap shortens my cover.
 6. Only a project's designers decide its requests, and nobody outside it sees or changes it.
+
+## Other rules
+- A plant fits if its mature spread is at most its bed's spacing. A season includes both of its ends.
+- Species belong to one project. Their names are unique there, whatever the case.
+- A species is a required native if it has a quota, which counts it in all of the project's beds.
+  Plants whose warranty has ended still count.
+- A request may replace part of a planting, and has to name another species. It's saved even if it
+  has obstacles, and a blocked approval leaves it pending.
+- Season and spacing are checked when a replacement is approved. They don't limit a designer's own
+  plantings, and correcting a species or a bed later undoes no approval.
+- A warranty runs through the same day of the month, `warranty_months` after planting, or that
+  month's last day if it's shorter. Days are UTC's. A swap restarts it even if it had ended.
+- A planting can be deleted, with its warranty, unless a request refers to it or a quota needs it.
+- A project may have several members in each role. A designer can't remove themselves, and a removed
+  contractor's pending requests can still be decided.
+- An account's role never changes. The admin manages accounts, and can't be a project's member.
+- Limits: names of 200 characters, notes and reasons of 2,000, quantities and minimums of 1,000,000,
+  widths of 100,000 cm, warranties of 1,200 months, and planting dates from 1900 to 2999.

@@ -1,6 +1,6 @@
 // An HTTP service where landscape designers approve contractors' plant substitutions. Any number of
-// copies can share the database. database.stet has the tables, and access.stet says who may do
-// what.
+// copies can share the database. swaps.stet has the rules for an approval, database.stet has the
+// tables, and access.stet says who may do what. NOTES.md lists what must always hold.
 
 import cores
 import keys
@@ -11,15 +11,15 @@ import server/db { Db, Tx }
 import server/http
 import ./access { Role }
 import ./accounts
-import ./database
 import ./approvals
-import ./requests
-import ./quotas
-import ./plantings
-import ./warranties
-import ./species
 import ./beds
+import ./database
+import ./plantings
 import ./projects
+import ./quotas
+import ./requests
+import ./species
+import ./warranties
 
 fn add_routes(edit router: http.Router<Text>) {
   accounts.add_routes(edit router)
