@@ -1,10 +1,11 @@
 import tasks
 import server/scenarios { Reply }
-import ./scenes { Site, new_garden, obstacles, with_server }
+import ./scenes { Ending, Site, new_garden, obstacles, with_server }
 
 with scenarios
 
 const untouched: List<Text> = ["10 Aster in Border to 2028-04-01"]
+const swapped: List<Text> = ["6 Aster in Border to 2028-04-01", "4 Sedge in Border to 2028-05-01"]
 
 test "an approval moves the warranty from the replaced plants to their replacements" {
   with_server(() => {
@@ -17,7 +18,7 @@ test "an approval moves the warranty from the replaced plants to their replaceme
 
     approved = site.approve(request)
     expect approved.text_at("status") == "approved"
-    expect site.covered() == ["6 Aster in Border to 2028-04-01", "4 Sedge in Border to 2028-05-01"]
+    expect site.covered() == swapped
     expect site.approve(request).text_at("code") == "already_decided"
 
     replacement = "{site.path}/plantings/{approved.int_at("replacement_id")}"
@@ -45,6 +46,34 @@ test "a blocked approval says why and changes nothing, until the design allows i
       scenes.species_body("Oak", 60, "03-01", "06-01"),
     )
     expect site.approve(request).status() == 200
+  })
+}
+
+test "a request that was rejected or withdrawn can't be approved" {
+  with_server(() => {
+    garden = new_garden()
+    site = garden.site
+    (request, ending) = (site.ask(garden.asters, garden.sedge, 4), each(Ending.all))
+    expect site.end(request, ending).status() == 200
+
+    refusal = site.approve(request)
+    expect refusal.status() == 409 and refusal.text_at("code") == "already_decided"
+    expect site.owner.get(request).text_at("status") == ending.name
+    expect site.covered() == untouched
+  })
+}
+
+test "an approved request can't be rejected or withdrawn" {
+  with_server(() => {
+    garden = new_garden()
+    site = garden.site
+    request = site.ask(garden.asters, garden.sedge, 4)
+    expect site.approve(request).status() == 200
+
+    refusal = site.end(request, each(Ending.all))
+    expect refusal.status() == 409 and refusal.text_at("code") == "already_decided"
+    expect site.owner.get(request).text_at("status") == "approved"
+    expect site.covered() == swapped
   })
 }
 
@@ -126,7 +155,6 @@ test "an approval that meets a fault is all or nothing, and a retry gets its ans
     site = garden.site
     approve = "{site.ask(garden.asters, garden.sedge, 4)}/approve"
     designer = site.designer.with_header("idempotency-key", "once")
-    swapped: List<Text> = ["6 Aster in Border to 2028-04-01", "4 Sedge in Border to 2028-05-01"]
 
     first = simulate(() => designer.post(approve, ""))
     covered = site.covered()

@@ -135,3 +135,13 @@ pub fn new_garden(name: Str = "garden") -> Garden {
 }
 
 pub fn Site.approve(self, request: Str) -> Reply { @designer.post("{request}/approve", "") }
+
+// The ways to end a request without approving it. Each is named for the status that it leaves.
+pub type Ending = rejected | withdrawn
+
+pub fn Site.end(self, request: Str, ending: Ending) -> Reply {
+  match ending {
+    :rejected => @designer.post("{request}/reject", `{"reason":"Too dull"}`)
+    :withdrawn => @contractor.post("{request}/withdraw", "")
+  }
+}
