@@ -1,5 +1,5 @@
-import server/scenarios
-import ./scenes { new_site, with_server }
+import server/scenarios { day, move_clock }
+import ./scenes { new_garden, new_site, obstacles, with_server }
 
 with scenarios
 
@@ -32,5 +32,18 @@ test "a planting that a quota needs stays until a designer lifts the quota" {
     expect site.contractor.delete(quota).status() == 403
     expect site.designer.delete(quota).status() == 204
     expect site.designer.delete(planting).status() == 204
+  })
+}
+
+test "plants whose warranty has ended still count toward a quota" {
+  with_server(() => {
+    garden = new_garden()
+    site = garden.site
+    move_clock(day * 400)
+    expect site.covered() == []
+
+    expect site.set_quota(garden.aster, 6).int_at("plants") == 10
+    expect obstacles(site.approve(site.ask(garden.asters, garden.sedge, 5))) == ["below_quota"]
+    expect site.approve(site.ask(garden.asters, garden.sedge, 4)).status() == 200
   })
 }

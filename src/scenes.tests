@@ -27,12 +27,12 @@ pub fn add_person(name: Str, role: Str) -> Person {
   Person { id, client: with_token(name, admin().post("/accounts/{id}/token", "").text_at("token")) }
 }
 
-// A project with one person in each role, and a warranty of 12 months.
+// A project with one person in each role.
 pub data Site { path: Text, designer: TestClient, contractor: TestClient, owner: TestClient }
 
-pub fn new_site(name: Str = "garden") -> Site {
+pub fn new_site(name: Str = "garden", warranty_months: Int = 12) -> Site {
   designer = add_person("{name} designer", "designer").client
-  body = json.object().put("name", name).put("warranty_months", 12).finish()
+  body = json.object().put("name", name).put("warranty_months", warranty_months).finish()
   path = "/projects/{designer.post("/projects", body).text_at("id")}"
   contractor = add_person("{name} contractor", "contractor")
   owner = add_person("{name} owner", "owner")

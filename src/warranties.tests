@@ -41,3 +41,28 @@ test "the warranty follows a chain of swaps, and remembers where it began" with 
     expect listed.text_at("items.1.original_species") == "Aster"
   })
 }
+
+test "a swap restarts a warranty that had ended, for the new plants alone" with scenarios {
+  with_server(() => {
+    garden = scenes.new_garden()
+    site = garden.site
+    move_clock(day * 400)  // to 2028-04-04
+    expect site.covered() == []
+
+    expect site.approve(site.ask(garden.asters, garden.sedge, 4, "2028-04-10")).status() == 200
+    expect site.covered() == ["4 Sedge in Border to 2029-04-10"]
+
+    // The term runs from the planting date, so late paperwork brings no cover back.
+    expect site.approve(site.ask(garden.asters, garden.sedge, 1, "2027-04-03")).status() == 200
+    expect site.covered() == ["4 Sedge in Border to 2029-04-10"]
+  })
+}
+
+test "each project's own term applies to its plantings and their replacements" with scenarios {
+  with_server(() => {
+    (_, site) = (new_site("garden"), new_site("park", warranty_months: 18))
+    asters = site.plant(site.add_bed(), site.add_species("Aster"), 10, "2027-03-31")
+    _ = site.approve(site.ask(asters, site.add_species("Sedge"), 4, "2027-05-01"))
+    expect site.covered() == ["6 Aster in Border to 2028-09-30", "4 Sedge in Border to 2028-11-01"]
+  })
+}
