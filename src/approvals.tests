@@ -1,6 +1,6 @@
 import tasks
 import server/scenarios { Reply }
-import ./scenes { Ending, Site, new_garden, obstacles, with_server }
+import ./scenes { Ending, Garden, Site, new_garden, obstacles, species_body, with_server }
 
 with scenarios
 
@@ -41,10 +41,7 @@ test "a blocked approval says why and changes nothing, until the design allows i
     expect site.covered() == untouched and site.owner.get(request).text_at("status") == "pending"
 
     _ = site.set_quota(garden.aster, 6)
-    _ = site.designer.put(
-      "{site.path}/species/{oak}",
-      scenes.species_body("Oak", 60, "03-01", "06-01"),
-    )
+    _ = site.designer.put("{site.path}/species/{oak}", species_body("Oak", 60, "03-01", "06-01"))
     expect site.approve(request).status() == 200
   })
 }
@@ -145,6 +142,72 @@ test "a quota that's raised during an approval still holds" {
       () => tasks.all(() => site.approve(request), () => site.set_quota(garden.aster, 8)),
     )
     expect [one.status(), two.status()].sorted() == [200, 409]
+  })
+}
+
+// Changes of design that each rule out sedge in the border on May 1.
+table Correction  | obstacle: Str {
+  shorter_season  | "out_of_season"
+  wider_spread    | "too_wide"
+  tighter_spacing | "too_wide"
+}
+
+fn correct(garden: Garden, correction: Correction) -> Reply {
+  site = garden.site
+  (sedge, bed) = ("{site.path}/species/{garden.sedge}", "{site.path}/beds/{garden.bed}")
+  match correction {
+    :shorter_season => site.designer.put(sedge, species_body("Sedge", 40, "03-01", "04-30"))
+    :wider_spread => site.designer.put(sedge, species_body("Sedge", 61))
+    :tighter_spacing => site.designer.put(bed, `{"name":"Border","spacing_cm":39}`)
+  }
+}
+
+test "a request that's still pending after a correction is judged by that correction" {
+  correction = each(Correction.all)
+  with_server(() => {
+    garden = new_garden()
+    site = garden.site
+    request = site.ask(garden.asters, garden.sedge, 4)
+    (approval, status_after_correction) = simulate(
+      only: [],
+      () => tasks.all(
+        () => site.approve(request),
+        () => {
+          expect correct(garden, correction).status() == 200
+          site.owner.get(request).text_at("status")
+        },
+      ),
+    )
+
+    if status_after_correction == "pending" {
+      expect approval.status() == 409 and obstacles(approval) == [correction.obstacle]
+      expect site.covered() == untouched
+    } else {
+      expect approval.status() == 200 and site.covered() == swapped
+    }
+  })
+}
+
+test "a request that's approved as it's rejected or withdrawn is decided once" {
+  ending = each(Ending.all)
+  with_server(() => {
+    garden = new_garden()
+    site = garden.site
+    request = site.ask(garden.asters, garden.sedge, 4)
+    (approval, other) = simulate(
+      only: [],
+      () => tasks.all(() => site.approve(request), () => site.end(request, ending)),
+    )
+    expect [approval.status(), other.status()].sorted() == [200, 409]
+
+    status = site.owner.get(request).text_at("status")
+    if approval.status() == 200 {
+      expect other.text_at("code") == "already_decided"
+      expect status == "approved" and site.covered() == swapped
+    } else {
+      expect approval.text_at("code") == "already_decided"
+      expect status == ending.name and site.covered() == untouched
+    }
   })
 }
 

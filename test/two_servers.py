@@ -107,6 +107,40 @@ def race_for_a_quota():
     assert sorted(item["species"] for item in project.covered()) == ["Aster"] * 75 + ["Sedge"] * 45
 
 
+def race_to_decide():
+    """Each of 60 requests is approved, rejected and withdrawn at once."""
+    project = Project("decisions")
+    bed = project.add("/beds", name="Border", spacing_cm=60)
+    aster, sedge = project.add_species("Aster"), project.add_species("Sedge")
+    date = {"planted_on": "2900-04-01"}
+    asters = project.add("/plantings", bed_id=bed, species_id=aster, quantity=100, **date)
+    decisions = [
+        ("designer", "approve", None),
+        ("designer", "reject", {"reason": "Too dull"}),
+        ("contractor", "withdraw", None),
+    ]
+
+    approved = 0
+    with ThreadPoolExecutor(3) as pool:
+        for turn in range(60):
+            request = project.add("/requests", planting_id=asters, species_id=sedge, quantity=1, **date)
+
+            def decide(place):
+                role, verb, body = decisions[(turn + place) % 3]
+                path = f"{project.path}/requests/{request}/{verb}"
+                return call(project.tokens[role], "POST", path, body, place % 2)
+
+            replies = list(pool.map(decide, range(3)))
+            refusals = [(status, body.get("code")) for status, body in replies if status != 200]
+            assert refusals == [(409, "already_decided")] * 2, replies
+            [winner] = [body for status, body in replies if status == 200]
+            assert project.send("owner", "GET", f"/requests/{request}") == winner
+            approved += winner["status"] == "approved"
+
+    covered = [(item["species"], item["plants"]) for item in project.covered()]
+    assert covered == [("Aster", 100 - approved)] + [("Sedge", 1)] * approved, covered
+
+
 def swap_the_largest_planting_many_times():
     """Every field is at its limit, through a chain of 200 swaps."""
     name = "\N{HERB}" * 200
@@ -135,6 +169,7 @@ if __name__ == "__main__":
         wait_for(0)
         wait_for(1)
         race_for_a_quota()
+        race_to_decide()
         swap_the_largest_planting_many_times()
     finally:
         for server in servers:
