@@ -164,5 +164,30 @@ pub Migrations is db.Schema {
             and status = 'approved')
         """,
     ),
+
+    // These two are only checked as a replacement is added, since a later correction of its species
+    // or its bed undoes no approval. An older build keeps them too.
+    db_rules.on_insert(
+      "replacement_is_in_season",
+      "planting",
+      """
+        new.replaced_id is null or exists (select 1 from species
+          where project_id = new.project_id and id = new.species_id
+            and case when season_start <= season_end
+              then to_char(new.planted_on, 'MM-DD') between season_start and season_end
+              else to_char(new.planted_on, 'MM-DD') >= season_start
+                or to_char(new.planted_on, 'MM-DD') <= season_end
+            end)
+        """,
+    ).ignorable(),
+    db_rules.on_insert(
+      "replacement_fits_its_bed",
+      "planting",
+      """
+        new.replaced_id is null or
+          (select spread_cm from species where project_id = new.project_id and id = new.species_id)
+          <= (select spacing_cm from bed where project_id = new.project_id and id = new.bed_id)
+        """,
+    ).ignorable(),
   ]
 }

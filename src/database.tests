@@ -1,7 +1,7 @@
 import sql
 import server/scenarios
 import server/test_db
-import ./scenes { new_garden, with_server }
+import ./scenes { Garden, new_garden, species_body, with_server }
 
 with scenarios
 
@@ -23,5 +23,94 @@ test "the database refuses writes that break the rules" {
     expect_refused("planting_has_warranty", "delete from warranty")
     expect_refused("plants_are_replaced_once", "update planting set remaining = quantity")
     expect_refused("request_is_decided_once", "update request set decided_by = 'someone else'")
+  })
+}
+
+// What an approval saves. The defaults are right for request 1 of `with_pending_request`.
+data Saved {
+  bed_id: Int = 1,
+  species_id: Int = 2,
+  quantity: Int = 4,
+  planted_on: Text = "2027-05-01",
+  replaced_id: Int? = 1,
+  original_id: Int? = 1,
+  ends_on: Text = "2028-05-01",
+}
+
+// Approves request 1 with no checks, as a faulty route might.
+fn save_approval(saved: Saved) {
+  with db.Pool = db.new_pool(), db.Db = test_db.of_scene() {
+    db.transaction(tx => tx.execute("""
+      with taken as (
+        update planting set remaining = remaining - 4
+        where id = (select planting_id from request where id = 1) returning project_id
+      ), added as (
+        insert into planting (project_id, bed_id, species_id, planted_on, quantity, remaining,
+          replaced_id, original_id)
+        select project_id, {saved.bed_id}, {saved.species_id}, {saved.planted_on}::date,
+          {saved.quantity}, {saved.quantity}, {saved.replaced_id}, {saved.original_id}
+        from taken returning project_id, id
+      ), covered as (
+        insert into warranty select project_id, id, {saved.ends_on}::date from added
+      )
+      update request set status = 'approved', replacement_id = (select id from added),
+        decided_by = 'someone', decided_at = now()
+      where id = 1
+      """))
+  }
+}
+
+fn expect_approval_refused(rule: Str, saved: Saved) {
+  expect save_approval(saved) fails e and e.operator_message().contains(rule)
+}
+
+// The request is for four sedges in place of asters, on May 1.
+fn with_pending_request(scene: fn(Garden)) {
+  with_server(() => {
+    garden = new_garden()
+    _ = garden.site.ask(garden.asters, garden.sedge, 4)
+    scene(garden)
+  })
+}
+
+fn correct_sedge(garden: Garden, spread_cm: Int, start: Str = "03-01", end: Str = "05-31") {
+  path = "{garden.site.path}/species/{garden.sedge}"
+  expect garden.site.designer.put(path, species_body("Sedge", spread_cm, start, end)).status()
+    == 200
+}
+
+test "the database refuses a replacement that's out of season or too wide" {
+  with_pending_request(garden => {
+    for (start, end) in [("03-01", "04-30"), ("05-02", "09-30"), ("05-02", "04-30")] {
+      correct_sedge(garden, 60, start, end)
+      expect_approval_refused("replacement_is_in_season", Saved {})
+    }
+
+    correct_sedge(garden, 61)
+    expect_approval_refused("replacement_fits_its_bed", Saved {})
+  })
+}
+
+test "the database takes a replacement at the edge of its season and its spacing" {
+  (start, end) = each(("05-01", "05-01"), ("05-01", "02-29"), ("11-01", "05-01"))
+  with_pending_request(garden => {
+    correct_sedge(garden, 60, start, end)
+    expect save_approval(Saved {}) succeeds
+  })
+}
+
+test "season and spacing limit no designer's planting, and no later correction" {
+  with_server(() => {
+    garden = new_garden()
+    site = garden.site
+    _ = site.plant(garden.bed, site.add_species("Oak", spread_cm: 900), 1, "2027-08-01")
+    sedges = site.approve(site.ask(garden.asters, garden.sedge, 4)).int_at("replacement_id")
+    correct_sedge(garden, 61, "09-01", "09-30")
+    expect site.designer.put("{site.path}/beds/{garden.bed}", `{"name":"Edge","spacing_cm":40}`)
+        .status()
+      == 200
+
+    expect site.approve(site.ask(sedges, garden.aster, 1)).status() == 200
+    expect site.covered().has("3 Sedge in Edge to 2028-05-01")
   })
 }
