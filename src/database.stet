@@ -189,5 +189,46 @@ pub Migrations is db.Schema {
           <= (select spacing_cm from bed where project_id = new.project_id and id = new.bed_id)
         """,
     ).ignorable(),
+
+    // These tie a replacement to its request, and to the planting that it replaced.
+    db_rules.always(
+      "replacement_was_approved",
+      "planting",
+      """
+        replaced_id is null or exists (select 1 from request
+          where project_id = planting.project_id and replacement_id = planting.id)
+        """,
+    ).ignorable(),
+    db_rules.always(
+      "replacement_is_as_requested",
+      "request",
+      """
+        status <> 'approved' or exists (select 1 from planting
+          where project_id = request.project_id and id = request.replacement_id
+            and (replaced_id, species_id, quantity, planted_on)
+              = (request.planting_id, request.species_id, request.quantity, request.planted_on))
+        """,
+    ).ignorable(),
+    db_rules.always(
+      "replacement_keeps_bed_and_original",
+      "planting",
+      """
+        replaced_id is null or exists (select 1 from planting replaced
+          where replaced.project_id = planting.project_id and replaced.id = planting.replaced_id
+            and replaced.bed_id = planting.bed_id
+            and coalesce(replaced.original_id, replaced.id) = planting.original_id)
+        """,
+    ).ignorable(),
+    db_rules.always(
+      "replacement_keeps_its_cover",
+      "planting",
+      """
+        replaced_id is null or
+          (select ends_on from warranty
+            where project_id = planting.project_id and planting_id = planting.id)
+          >= (select ends_on from warranty
+            where project_id = planting.project_id and planting_id = planting.replaced_id)
+        """,
+    ).ignorable(),
   ]
 }

@@ -114,3 +114,64 @@ test "season and spacing limit no designer's planting, and no later correction" 
     expect site.covered().has("3 Sedge in Edge to 2028-05-01")
   })
 }
+
+test "the database refuses a replacement that isn't what was asked for" {
+  with_pending_request(garden => {
+    site = garden.site
+    (fern, more) = (site.add_species("Fern"), site.plant(garden.bed, garden.aster, 10))
+    for saved in [
+      Saved { species_id: fern },
+      Saved { quantity: 3 },
+      Saved { quantity: 5 },
+      Saved { planted_on: "2027-05-02" },
+      Saved { replaced_id: more, original_id: more },
+      Saved { replaced_id: none, original_id: none },
+    ] {
+      expect_approval_refused("replacement_is_as_requested", saved)
+    }
+
+    expect_refused(
+      "replacement_was_approved",
+      "update planting set replaced_id = 1, original_id = 1 where id = {more}",
+    )
+  })
+}
+
+test "the database refuses a replacement in another bed, or with less cover" {
+  with_pending_request(garden => {
+    pond = garden.site.add_bed("Pond")
+    expect_approval_refused("replacement_keeps_bed_and_original", Saved { bed_id: pond })
+    expect_approval_refused("replacement_keeps_its_cover", Saved { ends_on: "2028-03-31" })
+    expect save_approval(Saved { ends_on: "2028-04-01" }) succeeds
+  })
+}
+
+test "the database keeps a chain of swaps as it was saved" {
+  with_server(() => {
+    garden = new_garden()
+    site = garden.site
+    sedges = site.approve(site.ask(garden.asters, garden.sedge, 4)).int_at("replacement_id")
+    last = site.approve(site.ask(sedges, garden.aster, 4)).int_at("replacement_id")
+
+    expect_refused(
+      "replacement_keeps_bed_and_original",
+      "update planting set original_id = replaced_id where id = {last}",
+    )
+    expect_refused(
+      "replacement_keeps_bed_and_original",
+      "update planting set bed_id = {site.add_bed("Pond")} where id = {garden.asters}",
+    )
+    expect_refused(
+      "replacement_is_as_requested",
+      "update planting set species_id = {garden.sedge} where id = {last}",
+    )
+    expect_refused(
+      "replacement_keeps_its_cover",
+      "update warranty set ends_on = ends_on - 1 where planting_id = {last}",
+    )
+    expect_refused(
+      "replacement_keeps_its_cover",
+      "update warranty set ends_on = ends_on + 1 where planting_id = {sedges}",
+    )
+  })
+}
