@@ -90,6 +90,8 @@ pub check Designer { pub member: Member }
 pub Designer is verbs.Caller<Text> {
   checks = ["member", "designer"]
   fn admit(take by: SignedIn<Text>, given: InProject, edit tx: Tx) -> Designer {
+    claim if succeeds { result.member.role == :designer }
+
     member = admit_member(edit tx, by, given)
     if member.role != :designer { fail error.forbidden("only a designer may do that") }
     Designer { member }
@@ -101,6 +103,8 @@ pub check Contractor { pub member: Member, author: auth.Owner }
 pub Contractor is verbs.Caller<Text> {
   checks = ["member", "contractor"]
   fn admit(take by: SignedIn<Text>, given: InProject, edit tx: Tx) -> Contractor {
+    claim if succeeds { result.member.role == :contractor }
+
     member = admit_member(edit tx, by, given)
     if member.role != :contractor { fail error.forbidden("only a contractor may do that") }
     Contractor { member, author: by.owner() }

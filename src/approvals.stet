@@ -35,6 +35,25 @@ Outcome is http.Reply {
 
 // A blocked request stays pending, since a later swap or a change of design may clear its way.
 fn approve(designer: Designer, edit tx: Tx, id: Int) -> Outcome {
+  // Only a pending request is carried out, with the swap that the rules allowed for its own facts.
+  claim before carry_out(_, _, request, swap) {
+    request.status == :pending
+      and last requests.find(_, _, id) returned found
+      and identical(found, request)
+      and last Request.proposal(request, _, _) returned proposal
+      and identical(proposal.allow(), some(swap))
+  }
+
+  // It's blocked only if it has an obstacle. Otherwise it's carried out, once.
+  claim if succeeds {
+    last Request.proposal(_, _, _) returned proposal
+      and (result is :approved(_)) == proposal.obstacles().is_empty()
+  }
+
+  claim if succeeds {
+    carry_out.calls.size == if result is :approved(_) { 1 } else { 0 }
+  }
+
   request = requests.find_pending(designer.member, edit tx, id)
   proposal = request.proposal(designer.member, edit tx)
   swap = proposal.allow() else return :blocked(requests.explain(proposal))
@@ -42,6 +61,10 @@ fn approve(designer: Designer, edit tx: Tx, id: Int) -> Outcome {
 }
 
 fn carry_out(designer: Designer, edit tx: Tx, request: Request, swap: Swap) -> Request {
+  // The replacement gets one warranty, with the end that the rules gave it.
+  claim before warranties.record(_, _, _, ends_on) { ends_on == swap.covered_through }
+  claim if succeeds { warranties.record.calls.size == 1 }
+
   rows = designer.plantings()
   replaced = row.required(tx.execute_one<Planting>("""
     update {rows} set remaining = {swap.left_in_place} where id = {request.planting_id}

@@ -9,6 +9,8 @@ import system
 import server/config
 import server/db { Db, Tx }
 import server/http
+import server/owned
+import server/tables
 import ./access { Role }
 import ./accounts
 import ./approvals
@@ -32,6 +34,17 @@ fn add_routes(edit router: http.Router<Text>) {
   requests.add_routes(edit router)
   approvals.add_routes(edit router)
   router.health("/healthz", () => true)
+}
+
+// A route only gets rows of a project to write to in a transaction that has asked for a project's
+// lock, or has just created one. This covers routes and tables that are added later.
+claim before tables.OfTenant.writable inside db.change { has_project_to_itself() }
+claim before tables.OfAuthor.mine inside db.change { has_project_to_itself() }
+claim before tables.OfAuthor.by_anyone inside db.change { has_project_to_itself() }
+
+spec fn has_project_to_itself() -> Bool {
+  owned.create_tenant returned _
+    or any tables.Admits.admit_in(_, _, _, lock) returned _ { lock != some(false) }
 }
 
 // HOSTS lists the names that the server answers to, and DATABASE_URL names the database.

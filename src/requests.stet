@@ -10,11 +10,12 @@ import server/owned
 import server/row
 import server/row_ids { Id }
 import server/verbs { Verbs }
-import ./access { Contractor, Designer, Member, Requests }
+import ./access { Beds, Contractor, Designer, Member, Plantings, Requests, SpeciesTable }
 import ./beds { Bed }
 import ./plantings { Planting }
 import ./projects
 import ./quotas
+import ./seasons { Season }
 import ./species { Species }
 import ./swaps { NativeCount, Obstacle, Proposal }
 import ./units { PlantingDate, Quantity }
@@ -64,6 +65,37 @@ pub fn find_pending(member: Member, edit tx: Tx, id: Int) -> Request {
 
 // Gathers what the rules need to know, as it is now. Foreign keys keep each of these rows in place.
 pub fn Request.proposal(self, member: Member, edit tx: Tx) -> Proposal {
+  claim if succeeds {
+    result.quantity == @quantity and result.planted_on == @planted_on
+  }
+
+  // The season and the spread are those of the species that's asked for.
+  claim if succeeds {
+    any Tx.find<Species, sql.Rows<SpeciesTable>, Int>(_, _, id) returned some(wanted) {
+      id == @species_id
+        and result.season == Season { start: wanted.season_start, end: wanted.season_end }
+        and result.spread_cm == wanted.spread_cm
+    }
+  }
+
+  // The plants left, the spacing and the quota are those of the planting that gives way.
+  claim if succeeds {
+    any Tx.find<Planting, sql.Rows<Plantings>, Int>(_, _, id) returned some(replaced) {
+      id == @planting_id
+        and result.remaining == replaced.remaining
+        and has_read_spacing(replaced.bed_id, result.spacing_cm)
+        and has_read_quota(replaced.species_id, result.quota)
+    }
+  }
+
+  // So is the cover, and the term is the project's.
+  claim if succeeds {
+    warranties.last_day(_, _, @planting_id) returned result.covered_through
+      and any projects.show_project returned project {
+        project.warranty_months == result.warranty_months
+      }
+  }
+
   planting = row.required(tx.find<Planting>(member.plantings(), @planting_id))
   replacement = row.required(tx.find<Species>(member.species(), @species_id))
   quota = quotas.find(member, edit tx, planting.species_id)
@@ -77,6 +109,18 @@ pub fn Request.proposal(self, member: Member, edit tx: Tx) -> Proposal {
     remaining: planting.remaining,
     quota: quota.map(found => NativeCount { plants: found.plants, minimum: found.minimum }),
     covered_through: warranties.last_day(member, edit tx, @planting_id),
+  }
+}
+
+spec fn has_read_spacing(bed_id: Int, spacing_cm: Int) -> Bool {
+  any Tx.find<Bed, sql.Rows<Beds>, Int>(_, _, id) returned some(bed) {
+    id == bed_id and bed.spacing_cm == spacing_cm
+  }
+}
+
+spec fn has_read_quota(species_id: Int, count: NativeCount?) -> Bool {
+  any quotas.find(_, _, id) returned quota {
+    id == species_id and quota?.plants == count?.plants and quota?.minimum == count?.minimum
   }
 }
 
