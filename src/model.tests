@@ -1,72 +1,160 @@
 // Runs generated steps on the server and on a plain model, which is written from SPEC.md and keeps
 // a record for each single plant. The model calls none of the server's code.
 import json
-import server/scenarios
-import ./scenes { Site, new_site, species_body, with_server }
+import time { Date }
+import server/scenarios { day, move_clock }
+import ./scenes { Ending, Site, new_site, species_body, with_server }
 
 with scenarios
 
-table Kind | spread_cm: Int | start: Str | end: Str | months: [Int] {
-  aster    | 30             | "03-01"    | "11-30"  | [3, 4, 5, 6, 7, 8, 9, 10, 11]
-  sedge    | 40             | "10-01"    | "04-30"  | [10, 11, 12, 1, 2, 3, 4]
-  holly    | 60             | "01-01"    | "12-31"  | [1, 2, 3, 4, 5, 6, 7, 8, 9, 10, 11, 12]
+table Season | start: Str | end: Str | months: [Int] {
+  warm       | "03-01"    | "11-30"  | [3, 4, 5, 6, 7, 8, 9, 10, 11]
+  cold       | "10-01"    | "04-30"  | [10, 11, 12, 1, 2, 3, 4]
+  all_year   | "01-01"    | "12-31"  | [1, 2, 3, 4, 5, 6, 7, 8, 9, 10, 11, 12]
 }
 
-table Plot | spacing_cm: Int {
-  narrow   | 40
-  wide     | 60
+table Width | cm: Int {
+  small     | 30
+  medium    | 40
+  large     | 60
 }
 
-table When | month: Int | date: Str    | a_year_on: Str {
-  spring   | 4          | "2027-04-30" | "2028-04-30"
-  summer   | 7          | "2027-07-15" | "2028-07-15"
-  winter   | 12         | "2027-12-01" | "2028-12-01"
+// These two give the design as it's first entered.
+table Kind | spread: Width | season: Season {
+  aster    | :small        | :warm
+  sedge    | :medium       | :cold
+  holly    | :large        | :all_year
+}
+
+table Plot | spacing: Width {
+  border   | :medium
+  lawn     | :large
+}
+
+table When    | month: Int | date: Str    | a_year_on: Str {
+  spring      | 4          | "2027-04-30" | "2028-04-30"
+  summer      | 7          | "2027-07-15" | "2028-07-15"
+  winter      | 12         | "2027-12-01" | "2028-12-01"
+  long_ago    | 10         | "2025-10-01" | "2026-10-01"
+  next_autumn | 11         | "2028-11-30" | "2029-11-30"
 }
 
 type Few = Int where 1 <= it <= 4
 
-// A pick chooses among the plantings or the requests that there are so far.
+// A pick chooses among the plantings or the requests that there are so far, from the newest back.
 data Ask { pick: u8, kind: Kind, count: Few, when: When }
-type Step = ask(Ask) | ask_and_approve(Ask) | approve(pick: u8) | set_quota(Kind, Few)
+
+// All that can happen while a request waits for its approval.
+type Change =
+  | end(pick: u8, ending: Ending)
+  | plant(Plot, Kind, Few, When)
+  | delete_planting(pick: u8)
+  | set_quota(Kind, Few)
+  | lift_quota(Kind)
+  | correct_species(Kind, Width, Season)
+  | correct_bed(Plot, Width)
+  | wait_for_end_of_cover(When, is_day_after: Bool)
+
+type Step =
+  | ask(Ask)
+  | ask_and_approve(Ask)
+  | ask_change_and_approve(Ask, Change)
+  | approve(pick: u8)
+  | change(Change)
+
 type Steps = List<Step> where it.size <= 24
 
-data Plant { planting: Int, plot: Plot, kind: Kind, original: Kind?, covered_to: Text }
-data Asked { path: Text, planting: Int, ask: Ask, is_approved: Bool = false }
+data Plant {
+  planting: Int,
+  plot: Plot,
+  kind: Kind,
+  covered_to: Text,
+  replaced: Kind? = none,
+  original: Kind? = none,
+}
+
+data Asked {
+  path: Text,
+  planting: Int,
+  ask: Ask,
+  status: Text = "pending",
+  replacement: Int? = none,
+}
 
 data World {
   site: Site,
   species_ids: List<Int>,
+  bed_ids: List<Int>,
+  spreads: List<Width> = Kind.all.map(kind => kind.spread),
+  seasons: List<Season> = Kind.all.map(kind => kind.season),
+  spacings: List<Width> = Plot.all.map(plot => plot.spacing),
   plants: List<Plant> = [],
   plantings: List<(Int, Kind)> = [],
   requests: List<Asked> = [],
   quotas: Map<Kind, Int> = Map(),
 }
 
+fn picked(pick: u8, count: Int) -> Int? {
+  if count == 0 { none } else { count - 1 - Int(pick) % count }
+}
+
 fn new_world() -> World {
   site = new_site()
   species_ids = Kind.all.map(kind => {
-    body = species_body(kind.name, kind.spread_cm, kind.start, kind.end)
+    body = species_body(kind.name, kind.spread.cm, kind.season.start, kind.season.end)
     site.designer.post("{site.path}/species", body).int_at("id")
   })
 
-  var world = World { site, species_ids }
-  for plot in Plot.all {
-    bed = site.add_bed(plot.name, plot.spacing_cm)
-    planting = site.plant(bed, species_ids[Int(Kind.aster)], 4, When.summer.date)
-    plant = Plant {
-      planting,
-      plot,
-      kind: :aster,
-      original: none,
-      covered_to: When.summer.a_year_on,
-    }
-
-    world.plants.grow_by(4, plant)
-    world.plantings.push((planting, :aster))
-  }
-
+  bed_ids = Plot.all.map(plot => site.add_bed(plot.name, plot.spacing.cm))
+  var world = World { site, species_ids, bed_ids }
+  for plot in Plot.all { world.plant(plot, :aster, 4, :summer) }
   world.set_quota(:aster, 3)
   world
+}
+
+fn World.meets_quotas(self, plants: [Plant]) -> Bool {
+  @quotas.all((kind, minimum) => plants.count(plant => plant.kind == kind) >= minimum)
+}
+
+// ## Changes
+
+fn World.change(edit self, change: Change) {
+  match change {
+    :end(pick, ending) => @end(picked(pick, @requests.size) else return, ending)
+    :plant(plot, kind, count, when) => @plant(plot, kind, count, when)
+    :delete_planting(pick) => @delete_planting(picked(pick, @plantings.size) else return)
+    :set_quota(kind, minimum) => @set_quota(kind, minimum)
+    :lift_quota(kind) => @lift_quota(kind)
+    :correct_species(kind, spread, season) => @correct_species(kind, spread, season)
+    :correct_bed(plot, spacing) => @correct_bed(plot, spacing)
+    :wait_for_end_of_cover(when, is_day_after) => @wait_for_end_of_cover(when, is_day_after)
+  }
+}
+
+fn World.end(edit self, index: Int, ending: Ending) {
+  is_pending = @requests[index].status == "pending"
+  expect @site.end(@requests[index].path, ending).status() == if is_pending { 200 } else { 409 }
+  if is_pending { @requests[index].status = ending.name }
+}
+
+fn World.plant(edit self, plot: Plot, kind: Kind, count: Int, when: When) {
+  planting = @site.plant(@bed_ids[Int(plot)], @species_ids[Int(kind)], count, when.date)
+  @plants.grow_by(count, Plant { planting, plot, kind, covered_to: when.a_year_on })
+  @plantings.push((planting, kind))
+}
+
+fn World.delete_planting(edit self, index: Int) {
+  id = @plantings[index].0
+  after = @plants.filter(plant => plant.planting != id)
+  is_in_use = @requests.any(asked => asked.planting == id or asked.replacement == id)
+  is_allowed = not is_in_use and @meets_quotas(after)
+  reply = @site.designer.delete("{@site.path}/plantings/{id}")
+  expect reply.status() == if is_allowed { 204 } else { 409 }
+  expect reply.contains("in_use") == is_in_use
+  if is_allowed {
+    @plants = after
+    _ = @plantings.remove(index)
+  }
 }
 
 fn World.set_quota(edit self, kind: Kind, minimum: Int) {
@@ -76,12 +164,45 @@ fn World.set_quota(edit self, kind: Kind, minimum: Int) {
   if is_met { @quotas[kind] = minimum }
 }
 
-// Asking for the species that's there already is refused, so this asks for the next one.
-fn World.ask(edit self, wanted: Ask) {
-  (planting, current) = @plantings[Int(wanted.pick) % @plantings.size]
+fn World.lift_quota(edit self, kind: Kind) {
+  expect @site.designer.delete("{@site.path}/quotas/{@species_ids[Int(kind)]}").status()
+    == if @quotas.has(kind) { 204 } else { 404 }
+  _ = @quotas.swap_remove(kind)
+}
+
+fn World.correct_species(edit self, kind: Kind, spread: Width, season: Season) {
+  body = species_body(kind.name, spread.cm, season.start, season.end)
+  expect @site.designer.put("{@site.path}/species/{@species_ids[Int(kind)]}", body).status() == 200
+  @spreads[Int(kind)] = spread
+  @seasons[Int(kind)] = season
+}
+
+fn World.correct_bed(edit self, plot: Plot, spacing: Width) {
+  body = json.object().put("name", plot.name).put("spacing_cm", spacing.cm).finish()
+  expect @site.designer.put("{@site.path}/beds/{@bed_ids[Int(plot)]}", body).status() == 200
+  @spacings[Int(plot)] = spacing
+}
+
+// Goes to the last day of cover for what's planted `when`, or the day after, unless that has
+// passed.
+fn World.wait_for_end_of_cover(edit self, when: When, is_day_after: Bool) {
+  last_day = Date.parse(when.a_year_on) else panic("a bad date")
+  days = last_day.day_number()
+    - time.date(Clock.now()).day_number()
+    + if is_day_after { 1 } else { 0 }
+  if days > 0 { move_clock(day * days) }
+}
+
+// ## Requests
+
+// Asking for the species that's there already is refused, so this asks for the next one. Returns
+// the request's index, unless there's nothing to replace.
+fn World.ask(edit self, wanted: Ask) -> Int? {
+  (planting, current) = @plantings[try picked(wanted.pick, @plantings.size)]
   kind = if wanted.kind == current { Kind.all[(Int(current) + 1) % 3] } else { wanted.kind }
   path = @site.ask(planting, @species_ids[Int(kind)], wanted.count, wanted.when.date)
   @requests.push(Asked { path, planting, ask: Ask { ..wanted, kind } })
+  @requests.size - 1
 }
 
 // Tries the swap plant by plant, and then looks at the whole garden.
@@ -93,25 +214,33 @@ fn World.approve(edit self, index: Int) {
   for edit plant in after {
     if plant.planting != asked.planting or swapped == ask.count { continue }
     swapped += 1
-    if ask.kind.spread_cm > plant.plot.spacing_cm { all_fit = false }
+    if @spreads[Int(ask.kind)].cm > @spacings[Int(plant.plot)].cm { all_fit = false }
     if plant.original is none { plant.original = plant.kind }
     if ask.when.a_year_on > plant.covered_to { plant.covered_to = ask.when.a_year_on }
+    plant.replaced = plant.kind
     plant.kind = ask.kind
     plant.planting = new_id
   }
 
-  is_allowed = not asked.is_approved
+  is_allowed = asked.status == "pending"
     and swapped == ask.count
     and all_fit
-    and ask.kind.months.has(ask.when.month)
-    and @quotas.all((kind, minimum) => after.count(plant => plant.kind == kind) >= minimum)
+    and @seasons[Int(ask.kind)].months.has(ask.when.month)
+    and @meets_quotas(after)
   expect reply.status() == if is_allowed { 200 } else { 409 }
   if is_allowed {
     @plants = after
     @plantings.push((new_id, ask.kind))
-    @requests[index].is_approved = true
+    @requests[index].status = "approved"
+    @requests[index].replacement = new_id
+  } else {
+    // The server has to refuse it itself, and not leave that to a rule of the database's.
+    expect reply.text_at("code")
+      == if asked.status == "pending" { "blocked" } else { "already_decided" }
   }
 }
+
+// ## What the owner sees
 
 data Listed is json.Json { items: List<Line> }
 
@@ -121,22 +250,57 @@ data Line is json.Json {
   species: Text,
   plants: Int,
   ends_on: Text,
+  replaced_species: Text?,
   original_species: Text?,
 }
 
 fn World.expect_same_warranties(self) {
   listed = json.decode<Listed>(@site.owner.get("{@site.path}/warranties").body)
   shown = listed.items.flat_map(line => {
-    was = line.original_species else "none"
+    was = [line.replaced_species else "none", line.original_species else "none"]
     List.filled(line.plants, "{line.planting_id} {line.species} {line.bed} {line.ends_on} {was}")
   })
 
-  expected = @plants.map(plant => {
-    was = plant.original?.name else "none"
+  today = "{time.date(Clock.now())}"
+  expected = @plants.filter(plant => plant.covered_to >= today).map(plant => {
+    was = [plant.replaced?.name else "none", plant.original?.name else "none"]
     "{plant.planting} {plant.kind} {plant.plot} {plant.covered_to} {was}"
   })
 
   expect shown.sorted() == expected.sorted()
+}
+
+fn World.expect_same_quotas(self) {
+  listed = @site.owner.get("{@site.path}/quotas")
+  shown = List.filled_by(listed.int_at("items.size"), i => {
+    ["species_id", "minimum", "plants"].map(field => listed.int_at("items.{i}.{field}"))
+  })
+
+  expected: List<List<Int>> = @quotas.map((kind, minimum) => {
+    [@species_ids[Int(kind)], minimum, @plants.count(plant => plant.kind == kind)]
+  })
+
+  expect shown == expected.sorted()
+}
+
+fn World.expect_same_statuses(self) {
+  listed = @site.owner.get("{@site.path}/requests")
+  expect List.filled_by(listed.int_at("items.size"), i => listed.text_at("items.{i}.status"))
+    == @requests.map(asked => asked.status)
+}
+
+fn World.take_step(edit self, step: Step) {
+  match step {
+    :ask(ask) => _ = @ask(ask)
+    :ask_and_approve(ask) => @approve(@ask(ask) else return)
+    :ask_change_and_approve(ask, change) => {
+      index = @ask(ask) else return
+      @change(change)
+      @approve(index)
+    }
+    :approve(pick) => @approve(picked(pick, @requests.size) else return)
+    :change(change) => @change(change)
+  }
 }
 
 test "the server agrees with a plain list of plants" (steps: Steps) {
@@ -144,19 +308,10 @@ test "the server agrees with a plain list of plants" (steps: Steps) {
   with_server(() => {
     var world = new_world()
     for step in steps {
-      match step {
-        :ask(ask) => world.ask(ask)
-        :ask_and_approve(ask) => {
-          world.ask(ask)
-          world.approve(world.requests.size - 1)
-        }
-        :approve(pick) => if not world.requests.is_empty() {
-          world.approve(Int(pick) % world.requests.size)
-        }
-        :set_quota(kind, minimum) => world.set_quota(kind, minimum)
-      }
-
+      world.take_step(step)
       world.expect_same_warranties()
+      world.expect_same_quotas()
+      world.expect_same_statuses()
     }
   })
 }
