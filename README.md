@@ -69,8 +69,13 @@ Send a token as `Authorization: Bearer …`. A project's members can read all of
 | `GET …/warranties` | member | `?bed_id=`. Each item has its `bed`, `species`, `plants` and `ends_on`, and a replacement has `replaced_species` and `original_species` |
 | `GET /healthz` | anyone | |
 
-A list has up to 100 `items`. If it has a `next`, pass that as `?after=`. A write that's sent again
-with the same `Idempotency-Key` header gets its first reply, except for a new token.
+A list has up to 100 `items`. If it has a `next`, pass that as `?after=`.
+
+A write that succeeded isn't done again if it's resent within a day with the same `Idempotency-Key`
+header. It gets its first reply, or 409 `already_done` if the row has since been deleted or the
+caller has left the project. A write that was refused saved nothing, so it's judged afresh: a blocked
+approval can succeed under the same key once its obstacle has gone. A different write under a key
+that has succeeded gets 409 `key_reused`. A call for a new token ignores the key.
 
 An approval that the rules block gets 409, with `obstacles`. Each has a `message` with the numbers,
 and a `code`: `out_of_season`, `too_wide`, `below_quota` or `already_replaced`. A pending request

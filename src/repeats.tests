@@ -1,0 +1,61 @@
+// A write that's sent again with the same Idempotency-Key.
+import tasks
+import server/scenarios { TestClient, day, move_clock }
+import ./scenes { new_garden, obstacles, request_body, with_server }
+
+with scenarios
+
+fn keyed(client: TestClient) -> TestClient { client.with_header("idempotency-key", "once") }
+
+test "a refused approval is judged afresh, and one that worked gets its first reply" {
+  with_server(() => {
+    garden = new_garden()
+    site = garden.site
+    approve = "{site.ask(garden.asters, garden.sedge, 4)}/approve"
+    _ = site.set_quota(garden.aster, 7)
+    for _ in 0..2 {
+      expect obstacles(keyed(site.designer).post(approve, "")) == ["below_quota"]
+    }
+
+    expect site.designer.delete("{site.path}/quotas/{garden.aster}").status() == 204
+    (first, repeat) =
+      (keyed(site.designer).post(approve, ""), keyed(site.designer).post(approve, ""))
+    expect first.status() == 200 and repeat.status() == 200 and repeat.body == first.body
+
+    // Once the key has lapsed, the request's own status keeps it from being carried out again.
+    move_clock(day * 2)
+    expect keyed(site.designer).post(approve, "").text_at("code") == "already_decided"
+    expect site.covered() == ["6 Aster in Border to 2028-04-01", "4 Sedge in Border to 2028-05-01"]
+  })
+}
+
+test "a request that's sent twice at once is saved once, and its key is good for no other" {
+  with_server(() => {
+    garden = new_garden()
+    (contractor, path) = (keyed(garden.site.contractor), "{garden.site.path}/requests")
+    body = request_body(garden.asters, garden.sedge, 4)
+    replies = simulate(only: [], () => tasks.map_index(2, _ => contractor.post(path, body)))
+    expect replies.all(reply => reply.status() == 201 and reply.body == replies[0].body)
+
+    other = contractor.post(path, request_body(garden.asters, garden.sedge, 5))
+    expect other.status() == 409 and other.text_at("code") == "key_reused"
+    expect contractor.get(path).int_at("items.size") == 1
+  })
+}
+
+test "a repeat shows nothing that's been deleted, and nothing to a member who's been removed" {
+  with_server(() => {
+    garden = new_garden()
+    (site, path) = (garden.site, "{garden.site.path}/plantings")
+    (bo, body) =
+      (site.add_member("bo", "designer"), scenes.planting_body(garden.bed, garden.sedge, 3))
+    id = keyed(site.designer).post(path, body).int_at("id")
+    expect keyed(bo.client).post(path, body).int_at("id") != id  // Each account has its own keys.
+
+    expect site.designer.delete("{path}/{id}").status() == 204
+    expect keyed(site.designer).post(path, body).text_at("code") == "already_done"
+    expect site.designer.delete("{site.path}/members/{bo.id}").status() == 204
+    expect keyed(bo.client).post(path, body).text_at("code") == "already_done"
+    expect site.owner.get(path).int_at("items.size") == 2
+  })
+}
