@@ -9,6 +9,9 @@
 - **Is a plant under warranty before its planting date?** It is, from when it's entered or approved.
   Otherwise a swap for a later date would leave its place with no cover in between.
 - **May a swap change the number of plants?** No. It's one for one, in the same bed.
+- **May ids show how busy the service is?** They do. Beds, species, plantings and requests are
+  numbered across all projects, so a gap in my ids tells me how many were added elsewhere, though not
+  where or what. Hiding that would take ids that are random, or counted in each project.
 
 ## Rules that must always hold
 1. No replacement is approved for a date outside its planting season.
