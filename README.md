@@ -83,7 +83,8 @@ shows the same list when it's made, and when it's fetched by its id.
 
 ## How the rules are checked
 
-**Proved,** for the facts that an approval is given (src/swaps.stet):
+### Proved
+**The decision,** for the facts that it's given (src/swaps.stet):
 - A swap is allowed exactly when its date is in season, its spread is within the spacing, the
   planting has enough plants left, and the replaced species stays at or above its minimum. Each of
   those that fails is listed as an obstacle. Seasons that run over New Year are included.
@@ -91,11 +92,41 @@ shows the same list when it's made, and when it's fetched by its id.
 - The replacement's warranty ends a full term after its planting date, or when the old one would
   have, whichever is later.
 
-Reading those facts from the database, and saving the swap, are only tested.
+**The approval around it** (src/requests.stet and src/approvals.stet):
+- The facts are the request's own quantity and date, and the answers to lookups of the species that's
+  asked for, of the replaced planting with its bed, quota and warranty, and of the project's term.
+- Only a request that was read as pending is carried out, and with the swap that was allowed for it.
+  An approval that doesn't end in an error is blocked if it has an obstacle, and otherwise is carried
+  out once, recording one warranty with that swap's end date.
 
-**Checked by the database at every commit:** each quota is met, each planting has a warranty and has
-lost exactly the plants of its approved requests, and a decided request is never updated.
+**Who writes** (src/access.stet and src/main.stet):
+- A caller is only admitted as a project's designer or contractor if the membership that was read
+  has that role.
+- Every route that gets a project's rows to write to has first asked for a project's lock in the same
+  transaction, or created a project there.
 
-**Only tested:** decisions made at once (in simulated orders, and on two real servers), crashes and
-lost replies during an approval, the owner's list through chains of swaps (against a plant-by-plant
-model), sign-in, and who may see and change what.
+The proofs stop at SQL. They don't show which rows a statement reads or writes, so counting a quota's
+plants, finding a membership and saving a swap aren't proved. Nor is it proved that the lock is that
+of the project being written to, or that it makes writes take turns.
+
+### Checked by the database at every commit
+These hold whichever route writes (src/database.stet). A test sends a write that breaks each.
+- Each quota is met.
+- A replacement is in season and fits its bed when it's added.
+- Each replacement has an approved request, and each approved request has a replacement with its
+  species, quantity and date, in place of the planting that it named.
+- A replacement has the bed and the original of the planting that it replaced, and cover that's no
+  shorter.
+- Each planting has a warranty, and has lost exactly the plants of its approved requests.
+- A decided request is never updated.
+
+### Only tested
+- **Races.** An approval meets another, a raised quota, a correction of its species or its bed, a
+  rejection and a withdrawal, each in a sample of simulated orders. Approvals, rejections and
+  withdrawals also race on two real servers.
+- **Faults and repeats:** crashes and lost replies during an approval, and idempotency keys.
+- **What members are shown:** the owner's list, quotas' counts and requests' statuses, against a
+  plant-by-plant model. Its steps approve, reject and withdraw requests, add and delete plantings,
+  set and lift quotas, correct species and beds, and let warranties end.
+- **Sign-in, and who may see and change what.** An outsider gets the same replies whichever of two
+  sets of data a project holds. Both have as many rows, since ids do show that (see NOTES.md).
