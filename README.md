@@ -100,14 +100,14 @@ shows the same list when it's made, and when it's fetched by its id.
   out once, recording one warranty with that swap's end date.
 
 **Who writes** (src/access.stet and src/main.stet):
-- A caller is only admitted as a project's designer or contractor if the membership that was read
-  has that role.
+- A route that takes a `Designer` or a `Contractor` only admits a member in that role. Finding a
+  caller's membership and role, and that each route takes the right kind of caller, are only tested.
 - Every route that gets a project's rows to write to has first asked for a project's lock in the same
   transaction, or created a project there.
 
 The proofs stop at SQL. They don't show which rows a statement reads or writes, so counting a quota's
-plants, finding a membership and saving a swap aren't proved. Nor is it proved that the lock is that
-of the project being written to, or that it makes writes take turns.
+plants and saving a swap aren't proved. Nor is it proved that the lock is that of the project being
+written to, or that it makes writes take turns.
 
 ### Checked by the database at every commit
 These hold whichever route writes (src/database.stet). A test sends a write that breaks each.

@@ -47,6 +47,9 @@ spec fn has_project_to_itself() -> Bool {
     or any tables.Admits.admit_in(_, _, _, lock) returned _ { lock != some(false) }
 }
 
+// No other route carries out a swap, so the claims of `approve` cover them all.
+claim never uses approvals.carry_out except [approvals.approve]
+
 // HOSTS lists the names that the server answers to, and DATABASE_URL names the database.
 fn main() {
   system.private_file_modes()  // so that this machine's other users can't read what it saves
