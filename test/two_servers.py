@@ -54,14 +54,14 @@ def wait_for(copy):
 
 class Project:
     def __init__(self, name, warranty_months=12):
-        ids, self.tokens = {}, {}
+        self.ids, self.tokens = {}, {}
         for role in ["designer", "contractor", "owner"]:
-            ids[role] = ok(ADMIN, "POST", "/accounts", {"name": name, "role": role})["id"]
-            self.tokens[role] = ok(ADMIN, "POST", f"/accounts/{ids[role]}/token")["token"]
+            self.ids[role] = ok(ADMIN, "POST", "/accounts", {"name": name, "role": role})["id"]
+            self.tokens[role] = ok(ADMIN, "POST", f"/accounts/{self.ids[role]}/token")["token"]
         body = {"name": name, "warranty_months": warranty_months}
         self.path = "/projects/" + ok(self.tokens["designer"], "POST", "/projects", body)["id"]
         for role in ["contractor", "owner"]:
-            self.send("designer", "PUT", f"/members/{ids[role]}")
+            self.send("designer", "PUT", f"/members/{self.ids[role]}")
 
     def send(self, role, method, path, body=None):
         return ok(self.tokens[role], method, self.path + path, body)
@@ -141,6 +141,29 @@ def race_to_decide():
     assert covered == [("Aster", 100 - approved)] + [("Sedge", 1)] * approved, covered
 
 
+def race_a_new_token():
+    """A stolen token adds plantings from 24 connections, until the admin replaces it."""
+    project = Project("theft")
+    bed, aster = project.add("/beds", name="Border", spacing_cm=60), project.add_species("Aster")
+    planting = {"bed_id": bed, "species_id": aster, "quantity": 1, "planted_on": "2900-04-01"}
+
+    def plant_until_refused(thread):
+        for _ in range(1000):
+            path = project.path + "/plantings"
+            status, _ = call(project.tokens["designer"], "POST", path, planting, thread % 2)
+            if status != 201:
+                return status
+
+    with ThreadPoolExecutor(24) as pool:
+        refusals = pool.map(plant_until_refused, range(24))
+        time.sleep(0.3)
+        ok(ADMIN, "POST", f"/accounts/{project.ids['designer']}/token")
+        saved_by_then = len(project.covered())
+        assert list(refusals) == [401] * 24
+    saved_later = len(project.covered()) - saved_by_then
+    assert saved_later == 0, saved_later
+
+
 def swap_the_largest_planting_many_times():
     """Every field is at its limit, through a chain of 200 swaps."""
     name = "\N{HERB}" * 200
@@ -170,6 +193,7 @@ if __name__ == "__main__":
         wait_for(1)
         race_for_a_quota()
         race_to_decide()
+        race_a_new_token()
         swap_the_largest_planting_many_times()
     finally:
         for server in servers:
