@@ -37,26 +37,35 @@ pub data Account is Json, Row { id: Id<Accounts>, name: Text, role: Role }
 // The first migration adds this account.
 const admin_id: Str = "admin"
 
+// Whose account a request signed in to, and with which token. The admin's has no stored hash.
+pub type Identity { account_id: Text, token_hash: [u8; 32]? }
+
 data TokenOwner is Row { id: Text, role: Role }
 
 // The admin's token is a setting. Every other is stored, as its hash.
-pub fn sign_in(request: http.SignInRequest, admin_token: keys.Key) -> auth.SignIn<Text> {
+pub fn sign_in(request: http.SignInRequest, admin_token: keys.Key) -> auth.SignIn<Identity> {
   proof = auth.verify_key("ADMIN_TOKEN", request.bearer(), admin_token) catch e {
     return auth.key_unavailable(e)
   }
 
   if proof is not none {
-    return auth.by_proof_lookup(proof, _ => :found(copy admin_id, Int(Role.admin)))
+    return auth.by_proof_lookup_with_id(
+      proof,
+      _ => :found(Identity { account_id: admin_id, token_hash: none }, Int(Role.admin)),
+      who => who.account_id,
+    )
   }
 
-  auth.by_hash(request.bearer(), hash => {
-    owner = Accounts.whole().find_by_token<TokenOwner>("token_hash", hash) else return :unknown
-    :found(owner.id, Int(owner.role))
-  })
+  auth.by_hash_with_id(request.bearer(), find_token, who => who.account_id)
+}
+
+fn find_token(hash: [u8; 32]) -> auth.LookupResult<Identity> {
+  owner = Accounts.whole().find_by_token<TokenOwner>("token_hash", hash) else return :unknown
+  :found(Identity { account_id: owner.id, token_hash: hash }, Int(owner.role))
 }
 
 // The admin's own is left out, so that it can't be given a token that outlasts the setting.
-pub fn accounts_for_admin(admin: Staff<Text>) -> sql.Writable<Accounts, sql.Everyone> {
+pub fn accounts_for_admin(admin: Staff<Identity>) -> sql.Writable<Accounts, sql.Everyone> {
   Accounts.whole().for_staff(admin).where("role <> 'admin'")
 }
 
@@ -72,24 +81,24 @@ data InProject { project: Text }
 pub check Member { project: owned.Tenant, pub account_id: Text, role: Role }
 
 // In a write, this waits for the project's lock and holds it until the commit.
-fn admit_member(edit tx: Tx, by: SignedIn<Text>, given: InProject) -> Member {
+fn admit_member(edit tx: Tx, by: SignedIn<Identity>, given: InProject) -> Member {
   (project, membership) = Seats.admit_in(edit tx, by.owner(), given.project)
-  Member { project, account_id: by.id, role: membership.role }
+  Member { project, account_id: by.id.account_id, role: membership.role }
 }
 
-pub Member is verbs.Caller<Text> {
+pub Member is verbs.Caller<Identity> {
   checks = ["member"]
   may_write = false
-  fn admit(take by: SignedIn<Text>, given: InProject, edit tx: Tx) -> Member {
+  fn admit(take by: SignedIn<Identity>, given: InProject, edit tx: Tx) -> Member {
     admit_member(edit tx, by, given)
   }
 }
 
 pub check Designer { pub member: Member }
 
-pub Designer is verbs.Caller<Text> {
+pub Designer is verbs.Caller<Identity> {
   checks = ["member", "designer"]
-  fn admit(take by: SignedIn<Text>, given: InProject, edit tx: Tx) -> Designer {
+  fn admit(take by: SignedIn<Identity>, given: InProject, edit tx: Tx) -> Designer {
     claim if succeeds { result.member.role == :designer }
 
     member = admit_member(edit tx, by, given)
@@ -100,9 +109,9 @@ pub Designer is verbs.Caller<Text> {
 
 pub check Contractor { pub member: Member, author: auth.Owner }
 
-pub Contractor is verbs.Caller<Text> {
+pub Contractor is verbs.Caller<Identity> {
   checks = ["member", "contractor"]
-  fn admit(take by: SignedIn<Text>, given: InProject, edit tx: Tx) -> Contractor {
+  fn admit(take by: SignedIn<Identity>, given: InProject, edit tx: Tx) -> Contractor {
     claim if succeeds { result.member.role == :contractor }
 
     member = admit_member(edit tx, by, given)
@@ -125,12 +134,12 @@ pub Projects is row_ids.Table {
 }
 
 // Returns the place for a new project's row. The caller becomes its first designer.
-pub fn start_project(edit tx: Tx, caller: SignedIn<Text>) -> sql.Writable<Projects> {
+pub fn start_project(edit tx: Tx, caller: SignedIn<Identity>) -> sql.Writable<Projects> {
   if caller.role != Int(Role.designer) { fail error.forbidden("only a designer may do that") }
   Projects.writable(owned.create_tenant(edit tx, caller.owner(), Role.designer.name))
 }
 
-pub fn projects_of(caller: SignedIn<Text>) -> sql.Rows<Projects> {
+pub fn projects_of(caller: SignedIn<Identity>) -> sql.Rows<Projects> {
   Projects.readable_in(Seats.tenants_of(caller.owner()))
 }
 

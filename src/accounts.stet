@@ -6,10 +6,10 @@ import server/http { Created, Staff }
 import server/owned
 import server/row
 import server/verbs { Verbs }
-import ./access { Account, Role }
+import ./access { Account, Identity, Role }
 import ./names { Name }
 
-pub fn add_routes(edit router: http.Router<Text>) {
+pub fn add_routes(edit router: http.Router<Identity>) {
   router.read("GET /accounts", list_accounts)
   router.change("POST /accounts", add_account)
 
@@ -17,14 +17,14 @@ pub fn add_routes(edit router: http.Router<Text>) {
   router.change("POST /accounts/:id/token", replace_token, key: :ignored)
 }
 
-fn list_accounts(admin: Staff<Text>, paging: owned.Wanted<100>) -> Page<Account> {
+fn list_accounts(admin: Staff<Identity>, paging: owned.Wanted<100>) -> Page<Account> {
   db.page<Account>(access.accounts_for_admin(admin), "name, id", paging.page())
 }
 
 type PersonRole = Role where it != :admin, "must be owner, contractor or designer"
 data NewAccount is Json { name: Name, role: PersonRole }
 
-fn add_account(admin: Staff<Text>, edit tx: Tx, new: NewAccount) -> Created<Account> {
+fn add_account(admin: Staff<Identity>, edit tx: Tx, new: NewAccount) -> Created<Account> {
   Created(row.required(tx.execute_one<Account>("""
     insert into {access.accounts_for_admin(admin)} (name, role) values ({new.name}, {new.role})
     returning *
@@ -32,7 +32,7 @@ fn add_account(admin: Staff<Text>, edit tx: Tx, new: NewAccount) -> Created<Acco
 }
 
 // The account's last token stops working.
-fn replace_token(admin: Staff<Text>, edit tx: Tx, id: Str) -> http.Response {
+fn replace_token(admin: Staff<Identity>, edit tx: Tx, id: Str) -> http.Response {
   token = auth.new_token()
   tx.must_change(
     "update {access.accounts_for_admin(admin)} set token_hash = {token.hash} where id = {id}"

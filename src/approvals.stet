@@ -6,13 +6,13 @@ import server/http
 import server/row
 import server/row_ids { Id }
 import server/verbs { Verbs }
-import ./access { Designer, Plantings }
+import ./access { Designer, Identity, Plantings }
 import ./plantings { Planting }
 import ./requests { Explained, Request }
 import ./swaps { Swap }
 import ./warranties
 
-pub fn add_routes(edit router: http.Router<Text>) {
+pub fn add_routes(edit router: http.Router<Identity>) {
   router.change("POST /projects/:project/requests/:id/approve", approve)
 }
 

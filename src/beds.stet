@@ -8,11 +8,11 @@ import server/owned
 import server/row
 import server/row_ids { Id }
 import server/verbs { Verbs }
-import ./access { Beds, Designer, Member }
+import ./access { Beds, Designer, Identity, Member }
 import ./names { Name }
 import ./units { Centimeters }
 
-pub fn add_routes(edit router: http.Router<Text>) {
+pub fn add_routes(edit router: http.Router<Identity>) {
   router.query("GET /projects/:project/beds", list_beds)
   router.change("POST /projects/:project/beds", add_bed)
   router.change("PUT /projects/:project/beds/:id", correct_bed)

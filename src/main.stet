@@ -11,7 +11,7 @@ import server/db { Db, Tx }
 import server/http
 import server/owned
 import server/tables
-import ./access { Role }
+import ./access { Identity, Role }
 import ./accounts
 import ./approvals
 import ./beds
@@ -23,7 +23,7 @@ import ./requests
 import ./species
 import ./warranties
 
-fn add_routes(edit router: http.Router<Text>) {
+fn add_routes(edit router: http.Router<Identity>) {
   accounts.add_routes(edit router)
   projects.add_routes(edit router)
   beds.add_routes(edit router)

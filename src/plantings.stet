@@ -8,14 +8,14 @@ import server/owned
 import server/row
 import server/row_ids { Id }
 import server/verbs { Verbs }
-import ./access { Designer, Member, Plantings }
+import ./access { Designer, Identity, Member, Plantings }
 import ./units { PlantingDate, Quantity }
 import ./beds
 import ./projects
 import ./species
 import ./warranties
 
-pub fn add_routes(edit router: http.Router<Text>) {
+pub fn add_routes(edit router: http.Router<Identity>) {
   router.query("GET /projects/:project/plantings", list_plantings)
   router.change("POST /projects/:project/plantings", add_planting)
   router.query("GET /projects/:project/plantings/:id", show_planting)

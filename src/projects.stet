@@ -8,11 +8,11 @@ import server/owned
 import server/row
 import server/row_ids { Id }
 import server/verbs { Verbs }
-import ./access { Account, Designer, Member, Projects }
+import ./access { Account, Designer, Identity, Member, Projects }
 import ./names { Name }
 import ./units { Months }
 
-pub fn add_routes(edit router: http.Router<Text>) {
+pub fn add_routes(edit router: http.Router<Identity>) {
   router.read("GET /projects", list_projects)
   router.change("POST /projects", add_project)
   router.query("GET /projects/:project", show_project)
@@ -30,11 +30,11 @@ pub data Project is Json, Row {
   created_at: Moment,
 }
 
-fn list_projects(caller: SignedIn<Text>, paging: owned.Wanted<100>) -> Page<Project> {
+fn list_projects(caller: SignedIn<Identity>, paging: owned.Wanted<100>) -> Page<Project> {
   db.page<Project>(access.projects_of(caller), "created_at, id", paging.page())
 }
 
-fn add_project(caller: SignedIn<Text>, edit tx: Tx, new: NewProject) -> Created<Project> {
+fn add_project(caller: SignedIn<Identity>, edit tx: Tx, new: NewProject) -> Created<Project> {
   projects = access.start_project(edit tx, caller)
   Created(row.required(tx.execute_one<Project>("""
     insert into {projects} (name, warranty_months) values ({new.name}, {new.warranty_months})

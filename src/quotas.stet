@@ -8,11 +8,11 @@ import server/http
 import server/owned
 import server/row
 import server/verbs { Verbs }
-import ./access { Designer, Member }
+import ./access { Designer, Identity, Member }
 import ./species { Species }
 import ./units { Quantity }
 
-pub fn add_routes(edit router: http.Router<Text>) {
+pub fn add_routes(edit router: http.Router<Identity>) {
   router.query("GET /projects/:project/quotas", list_quotas)
   router.change("PUT /projects/:project/quotas/:species_id", set_quota)
   router.change("DELETE /projects/:project/quotas/:species_id", remove_quota)

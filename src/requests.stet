@@ -10,7 +10,7 @@ import server/owned
 import server/row
 import server/row_ids { Id }
 import server/verbs { Verbs }
-import ./access { Beds, Contractor, Designer, Member, Plantings, Requests, SpeciesTable }
+import ./access { Beds, Contractor, Designer, Identity, Member, Plantings, Requests, SpeciesTable }
 import ./beds { Bed }
 import ./plantings { Planting }
 import ./projects
@@ -21,7 +21,7 @@ import ./swaps { NativeCount, Obstacle, Proposal }
 import ./units { PlantingDate, Quantity }
 import ./warranties
 
-pub fn add_routes(edit router: http.Router<Text>) {
+pub fn add_routes(edit router: http.Router<Identity>) {
   router.query("GET /projects/:project/requests", list_requests)
   router.change("POST /projects/:project/requests", add_request)
   router.query("GET /projects/:project/requests/:id", show_request)

@@ -10,12 +10,12 @@ import server/owned
 import server/row
 import server/row_ids { Id }
 import server/verbs { Verbs }
-import ./access { Designer, Member, SpeciesTable }
+import ./access { Designer, Identity, Member, SpeciesTable }
 import ./names { Name }
 import ./seasons { MonthDay, Season }
 import ./units { Centimeters }
 
-pub fn add_routes(edit router: http.Router<Text>) {
+pub fn add_routes(edit router: http.Router<Identity>) {
   router.query("GET /projects/:project/species", list_species)
   router.change("POST /projects/:project/species", add_species)
   router.change("PUT /projects/:project/species/:id", correct_species)

@@ -8,10 +8,10 @@ import server/owned
 import server/row
 import server/row_ids { Id }
 import server/verbs { Verbs }
-import ./access { Designer, Member, Plantings }
+import ./access { Designer, Identity, Member, Plantings }
 import ./units { Months, PlantingDate }
 
-pub fn add_routes(edit router: http.Router<Text>) {
+pub fn add_routes(edit router: http.Router<Identity>) {
   router.query("GET /projects/:project/warranties", list_covered)
 }
 
