@@ -9,6 +9,7 @@ import server/auth
 import server/db { Tx }
 import server/http { SignedIn, Staff }
 import server/owned
+import server/row
 import server/row_ids { Id }
 import server/tables { Admits, OfTenant }
 import server/verbs
@@ -62,6 +63,23 @@ pub fn sign_in(request: http.SignInRequest, admin_token: keys.Key) -> auth.SignI
 fn find_token(hash: [u8; 32]) -> auth.LookupResult<Identity> {
   owner = Accounts.whole().find_by_token<TokenOwner>("token_hash", hash) else return :unknown
   :found(Identity { account_id: owner.id, token_hash: hash }, Int(owner.role))
+}
+
+data CurrentToken is Row { id: Text, token_hash: [u8; 32]? }
+
+// A token may end while its write waits. This refuses the write if it has, and otherwise keeps the
+// token from being replaced until the commit. Call it after taking a project's lock, so that the
+// admin doesn't have to wait for that too.
+pub fn hold_token(edit tx: Tx, by: SignedIn<Identity>) {
+  claim if succeeds {
+    any Tx.find_for_update<CurrentToken>(_, _, _) returned some(current) {
+      current.token_hash == by.id.token_hash
+    }
+  }
+
+  own_account = Accounts.writable(by.owner())
+  current = row.required(tx.find_for_update<CurrentToken>(own_account, by.id.account_id))
+  if current.token_hash != by.id.token_hash { fail error.new(401, "that token has been replaced") }
 }
 
 // The admin's own is left out, so that it can't be given a token that outlasts the setting.

@@ -47,6 +47,11 @@ spec fn has_project_to_itself() -> Bool {
     or any tables.Admits.admit_in(_, _, _, lock) returned _ { lock != some(false) }
 }
 
+// That transaction has also found that the caller's token hasn't been replaced.
+claim before tables.OfTenant.writable inside db.change { access.hold_token returned _ }
+claim before tables.OfAuthor.mine inside db.change { access.hold_token returned _ }
+claim before tables.OfAuthor.by_anyone inside db.change { access.hold_token returned _ }
+
 // No other route carries out a swap, so the claims of `approve` cover them all.
 claim never uses approvals.carry_out except [approvals.approve]
 
