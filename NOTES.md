@@ -22,6 +22,8 @@
 5. My warranty follows each replacement through any chain of swaps, and still says what was there
    originally. The replaced plant stops being covered, and no swap shortens my cover.
 6. Only a project's designers decide its requests, and nobody outside it sees or changes it.
+7. Once the admin has replaced my token, nothing more is saved with the old one, even by a write that
+   was already under way.
 
 ## Other rules
 - A plant fits if its mature spread is at most its bed's spacing. A season includes both of its ends.

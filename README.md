@@ -104,6 +104,8 @@ shows the same list when it's made, and when it's fetched by its id.
   caller's membership and role, and that each route takes the right kind of caller, are only tested.
 - Every route that gets a project's rows to write to has first asked for a project's lock in the same
   transaction, or created a project there.
+- That transaction has also read a stored token, and found it to be the one that the caller signed
+  in with. That the token then can't be replaced until the commit is only tested.
 
 The proofs stop at SQL. They don't show which rows a statement reads or writes, so counting a quota's
 plants and saving a swap aren't proved. Nor is it proved that the lock is that of the project being
@@ -122,8 +124,8 @@ These hold whichever route writes (src/database.stet). A test sends a write that
 
 ### Only tested
 - **Races.** An approval meets another, a raised quota, a correction of its species or its bed, a
-  rejection and a withdrawal, each in a sample of simulated orders. Approvals, rejections and
-  withdrawals also race on two real servers.
+  rejection, a withdrawal and a new token, each in a sample of simulated orders. Approvals,
+  rejections, withdrawals and a new token also race on two real servers.
 - **Faults and repeats:** crashes and lost replies during an approval, and idempotency keys.
 - **What members are shown:** the owner's list, quotas' counts and requests' statuses, against a
   plant-by-plant model. Its steps approve, reject and withdraw requests, add and delete plantings,

@@ -65,20 +65,18 @@ fn find_token(hash: [u8; 32]) -> auth.LookupResult<Identity> {
   :found(Identity { account_id: owner.id, token_hash: hash }, Int(owner.role))
 }
 
-data CurrentToken is Row { id: Text, token_hash: [u8; 32]? }
+data CurrentToken is Row { token_hash: [u8; 32]? }
 
 // A token may end while its write waits. This refuses the write if it has, and otherwise keeps the
 // token from being replaced until the commit. Call it after taking a project's lock, so that the
 // admin doesn't have to wait for that too.
 pub fn hold_token(edit tx: Tx, by: SignedIn<Identity>) {
   claim if succeeds {
-    any Tx.find_for_update<CurrentToken>(_, _, _) returned some(current) {
-      current.token_hash == by.id.token_hash
-    }
+    any Tx.one<CurrentToken>(_, _) returned some(current) { current.token_hash == by.id.token_hash }
   }
 
   own_account = Accounts.writable(by.owner())
-  current = row.required(tx.find_for_update<CurrentToken>(own_account, by.id.account_id))
+  current = row.required(tx.one<CurrentToken>("select token_hash from {own_account} for update"))
   if current.token_hash != by.id.token_hash { fail error.new(401, "that token has been replaced") }
 }
 
@@ -121,6 +119,7 @@ pub Designer is verbs.Caller<Identity> {
 
     member = admit_member(edit tx, by, given)
     if member.role != :designer { fail error.forbidden("only a designer may do that") }
+    hold_token(edit tx, by)
     Designer { member }
   }
 }
@@ -134,6 +133,7 @@ pub Contractor is verbs.Caller<Identity> {
 
     member = admit_member(edit tx, by, given)
     if member.role != :contractor { fail error.forbidden("only a contractor may do that") }
+    hold_token(edit tx, by)
     Contractor { member, author: by.owner() }
   }
 }
@@ -154,6 +154,7 @@ pub Projects is row_ids.Table {
 // Returns the place for a new project's row. The caller becomes its first designer.
 pub fn start_project(edit tx: Tx, caller: SignedIn<Identity>) -> sql.Writable<Projects> {
   if caller.role != Int(Role.designer) { fail error.forbidden("only a designer may do that") }
+  hold_token(edit tx, caller)
   Projects.writable(owned.create_tenant(edit tx, caller.owner(), Role.designer.name))
 }
 

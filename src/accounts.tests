@@ -55,3 +55,23 @@ test "a write that's under way when its token ends isn't saved" {
     expect site.owner.get("{site.path}/requests").int_at("items.size") == 1
   })
 }
+
+test "a request that's still pending when a token ends is never approved with it" {
+  with_server(() => {
+    garden = new_garden()
+    site = garden.site
+    (bo, request) = (site.add_member("bo", "designer"), site.ask(garden.asters, garden.sedge, 4))
+    (approval, status_as_token_ended) = simulate(
+      only: [],
+      () => tasks.all(
+        () => bo.client.post("{request}/approve", ""),
+        () => {
+          expect admin().post("/accounts/{bo.id}/token", "").status() == 201
+          site.owner.get(request).text_at("status")
+        },
+      ),
+    )
+    expect approval.status() == if status_as_token_ended == "pending" { 401 } else { 200 }
+    expect site.owner.get(request).text_at("status") == status_as_token_ended
+  })
+}
