@@ -109,7 +109,8 @@ shows the same list when it's made, and when it's fetched by its id.
 
 The proofs stop at SQL. They don't show which rows a statement reads or writes, so counting a quota's
 plants and saving a swap aren't proved. Nor is it proved that the lock is that of the project being
-written to, or that it makes writes take turns.
+written to, or that it makes writes take turns. The claims about writes cover `OfTenant` and
+`OfAuthor` tables, as all of a project's are. A table of another kind would need its own.
 
 ### Checked by the database at every commit
 These hold whichever route writes (src/database.stet). A test sends a write that breaks each.

@@ -98,7 +98,7 @@ pub check Member { project: owned.Tenant, pub account_id: Text, role: Role }
 
 // In a write, this waits for the project's lock and holds it until the commit.
 fn admit_member(edit tx: Tx, by: SignedIn<Identity>, given: InProject) -> Member {
-  (project, membership) = Seats.admit_in(edit tx, by.owner(), given.project)
+  (project, membership) = Seats.admit_in(edit tx, by.owner(), given.project, lock: true)
   Member { project, account_id: by.id.account_id, role: membership.role }
 }
 

@@ -36,21 +36,21 @@ fn add_routes(edit router: http.Router<Identity>) {
   router.health("/healthz", () => true)
 }
 
-// A route only gets rows of a project to write to in a transaction that has asked for a project's
-// lock, or has just created one. This covers routes and tables that are added later.
-claim before tables.OfTenant.writable inside db.change { has_project_to_itself() }
-claim before tables.OfAuthor.mine inside db.change { has_project_to_itself() }
-claim before tables.OfAuthor.by_anyone inside db.change { has_project_to_itself() }
+// A route only gets rows of a project to write to in a transaction that holds its caller's token,
+// and has asked for a project's lock or just created one. This covers routes that are added later.
+claim before tables.OfTenant.writable inside db.change { is_ready_to_write() }
+claim before tables.OfAuthor.mine inside db.change { is_ready_to_write() }
+claim before tables.OfAuthor.by_anyone inside db.change { is_ready_to_write() }
+
+spec fn is_ready_to_write() -> Bool { access.hold_token returned _ and has_project_to_itself() }
 
 spec fn has_project_to_itself() -> Bool {
   owned.create_tenant returned _
-    or any tables.Admits.admit_in(_, _, _, lock) returned _ { lock != some(false) }
+    or any tables.Admits.admit_in(_, _, _, lock) returned _ { lock == some(true) }
 }
 
-// That transaction has also found that the caller's token hasn't been replaced.
-claim before tables.OfTenant.writable inside db.change { access.hold_token returned _ }
-claim before tables.OfAuthor.mine inside db.change { access.hold_token returned _ }
-claim before tables.OfAuthor.by_anyone inside db.change { access.hold_token returned _ }
+// The admin could reach any table without those, and only reaches accounts.
+claim never uses owned.Whole.for_staff except [access.accounts_for_admin]
 
 // No other route carries out a swap, so the claims of `approve` cover them all.
 claim never uses approvals.carry_out except [approvals.approve]
