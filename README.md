@@ -98,6 +98,8 @@ shows the same list when it's made, and when it's fetched by its id.
 - Only a request that was read as pending is carried out, and with the swap that was allowed for it.
   An approval that doesn't end in an error is blocked if it has an obstacle, and otherwise is carried
   out once, recording one warranty with that swap's end date.
+- A blocked approval has the code of each of that request's obstacles, and no other. Their messages,
+  and turning them into a 409, are only tested.
 
 **Who writes** (src/access.stet and src/main.stet):
 - A route that takes a `Designer` or a `Contractor` only admits a member in that role. Finding a

@@ -54,6 +54,13 @@ fn approve(designer: Designer, edit tx: Tx, id: Int) -> Outcome {
     carry_out.calls.size == if result is :approved(_) { 1 } else { 0 }
   }
 
+  // A refusal lists all of this request's obstacles, and no others.
+  claim if succeeds and result is :blocked(listed) {
+    last requests.find(_, _, id) returned request
+      and last Request.proposal(request, _, _) returned proposal
+      and listed.map(obstacle => obstacle.code) == proposal.obstacles()
+  }
+
   request = requests.find_pending(designer.member, edit tx, id)
   proposal = request.proposal(designer.member, edit tx)
   swap = proposal.allow() else return :blocked(requests.explain(proposal))
