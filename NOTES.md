@@ -5,13 +5,30 @@
   they always do: a minimum above the number of plants in the project is refused. A designer enters
   the plantings first, and then the quotas.
 - **May a planting date be in the past?** It may, since paperwork can follow the work. The season is
-  judged by the date on the request, so a designer has to notice one that has gone stale.
+  judged by the date on the request, so a designer has to notice one that has gone stale. It may even
+  be before the date of the plants that it replaces.
+- **How far ahead may a planting date be?** Up to 2999. Approving 2072 in mistake for 2027 gives cover
+  to 2073, which nothing can shorten. The alternative is a window around the day of the approval.
+- **Does a native count before its planting date?** It does. So approving natives for years from now
+  lets today's all be replaced. The alternative is to count each quota on every date.
 - **Is a plant under warranty before its planting date?** It is, from when it's entered or approved.
   Otherwise a swap for a later date would leave its place with no cover in between.
 - **May a swap change the number of plants?** No. It's one for one, in the same bed.
 - **May ids show how busy the service is?** They do. Beds, species, plantings and requests are
   numbered across all projects, so a gap in my ids tells me how many were added elsewhere, though not
   where or what. Hiding that would take ids that are random, or counted in each project.
+- **How is a mistaken planting corrected once a request names it?** It can't be, even if that request
+  was withdrawn or rejected, so it goes on counting toward its quota. The alternative is to let a
+  designer void it.
+- **May a correction rewrite the past?** It may. A renamed species keeps its quota, and the owner sees
+  the new name as what was there originally. A new spread may leave approved plants too wide. The
+  alternative is to freeze a species once a swap has used it.
+- **Are names that only look alike one species?** No. "Red oak" with two spaces, or with an invisible
+  character, is another species, which the first one's quota doesn't count.
+- **Is the admin trusted with every project?** Yes, since they can issue anyone's token.
+- **Should one project's load be limited?** It isn't, and nor is what it stores. If something outside
+  the service holds a project's rows, as an open psql transaction can, 14 waiting writes take a
+  server's connections, and other projects wait too. A cap on calls would refuse honest bursts.
 
 ## Rules that must always hold
 1. No replacement is approved for a date outside its planting season.
@@ -40,5 +57,7 @@
 - A project may have several members in each role. A designer can't remove themselves, and a removed
   contractor's pending requests can still be decided.
 - An account's role never changes. The admin manages accounts, and can't be a project's member.
+- A read that's under way when its token is replaced may still be answered.
+- `/healthz` says that the server is running. It's 200 even while the database is down.
 - Limits: names of 200 characters, notes and reasons of 2,000, quantities and minimums of 1,000,000,
   widths of 100,000 cm, warranties of 1,200 months, and planting dates from 1900 to 2999.

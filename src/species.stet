@@ -42,7 +42,7 @@ fn list_species(member: Member, edit tx: Tx, paging: owned.Wanted<100>) -> Page<
   tx.page<Species>(member.species(), "id", paging.page())
 }
 
-// The name's key is unique, so that one species can't be entered twice and counted as two.
+// The name's key is unique, so that a name in another case isn't counted as another species.
 fn add_species(designer: Designer, edit tx: Tx, new: NewSpecies) -> Created<Species> {
   Created(row.required(tx.execute_one<Species>("""
     insert into {designer.species()} (name, name_key, season_start, season_end, spread_cm)
