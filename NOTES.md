@@ -1,34 +1,11 @@
 # Notes
 
 ## Open questions about the spec
-- **What if a quota isn't met to begin with?** The spec says that quotas must *still* hold, so here
-  they always do: a minimum above the number of plants in the project is refused. A designer enters
-  the plantings first, and then the quotas.
-- **May a planting date be in the past?** It may, since paperwork can follow the work. The season is
-  judged by the date on the request, so a designer has to notice one that has gone stale. It may even
-  be before the date of the plants that it replaces.
 - **How far ahead may a planting date be?** Up to 2999. Approving 2072 in mistake for 2027 gives cover
   to 2073, which nothing can shorten. The alternative is a window around the day of the approval.
-- **Does a native count before its planting date?** It does. So approving natives for years from now
-  lets today's all be replaced. The alternative is to count each quota on every date.
-- **Is a plant under warranty before its planting date?** It is, from when it's entered or approved.
-  Otherwise a swap for a later date would leave its place with no cover in between.
-- **May a swap change the number of plants?** No. It's one for one, in the same bed.
-- **May ids show how busy the service is?** They do. Beds, species, plantings and requests are
-  numbered across all projects, so a gap in my ids tells me how many were added elsewhere, though not
-  where or what. Hiding that would take ids that are random, or counted in each project.
 - **How is a mistaken planting corrected once a request names it?** It can't be, even if that request
   was withdrawn or rejected, so it goes on counting toward its quota. The alternative is to let a
   designer void it.
-- **May a correction rewrite the past?** It may. A renamed species keeps its quota, and the owner sees
-  the new name as what was there originally. A new spread may leave approved plants too wide. The
-  alternative is to freeze a species once a swap has used it.
-- **Are names that only look alike one species?** No. "Red oak" with two spaces, or with an invisible
-  character, is another species, which the first one's quota doesn't count.
-- **Is the admin trusted with every project?** Yes, since they can issue anyone's token.
-- **Should one project's load be limited?** It isn't, and nor is what it stores. If something outside
-  the service holds a project's rows, as an open psql transaction can, 14 waiting writes take a
-  server's connections, and other projects wait too. A cap on calls would refuse honest bursts.
 
 ## Rules that must always hold
 1. No replacement is approved for a date outside its planting season.
@@ -42,6 +19,20 @@
 7. Once the admin has replaced my token, nothing more is saved with the old one, even by a write that
    was already under way.
 
+## Rules that the owner has settled
+- A quota counts the approved design, whatever its dates, and can't be set above the count. So a
+  designer enters the plantings first, and then the quotas.
+- A replacement may be dated in the past, or before the plants that it replaces. Its season is judged
+  by that date. Cover starts at entry or approval, even if the planting date is later.
+- Swaps are one for one, in the same bed.
+- A correction of a species or a bed shows everywhere, the owner's history included, and undoes no
+  approval. A renamed species keeps its quota, and a new spread may leave approved plants too wide.
+- Names that only look alike, such as "Red oak" with two spaces, are separate species.
+- Ids are numbered across projects, so a gap in mine tells me how many were added elsewhere.
+- The admin is trusted with every project, since they can issue anyone's token.
+- A project's load has no cap, and nor has what it stores. If something outside the service holds a
+  project's rows, its waiting writes can take a server's connections, and other projects wait too.
+
 ## Other rules
 - A plant fits if its mature spread is at most its bed's spacing. A season includes both of its ends.
 - Species belong to one project. Their names are unique there, whatever the case.
@@ -50,7 +41,7 @@
 - A request may replace part of a planting, and has to name another species. It's saved even if it
   has obstacles, and a blocked approval leaves it pending.
 - Season and spacing are checked when a replacement is approved. They don't limit a designer's own
-  plantings, and correcting a species or a bed later undoes no approval.
+  plantings.
 - A warranty runs through the same day of the month, `warranty_months` after planting, or that
   month's last day if it's shorter. Days are UTC's. A swap restarts it even if it had ended.
 - A planting can be deleted, with its warranty, unless a request refers to it or a quota needs it.
