@@ -1,8 +1,9 @@
 // Helpers for tests that run the real server beside an empty database, on a simulated network and
 // clock. The clock starts on 2027-03-01.
 import json
+import time
 import server/db { Schema }
-import server/scenarios { Reply, TestClient, as_user }
+import server/scenarios { Reply, TestClient, as_user, move_clock }
 import server/test_db
 import ./database
 import ./main
@@ -12,6 +13,9 @@ const admin_token: Str = "the-admin-token-for-tests"
 pub fn with_server(scene: fn()) {
   test_db.run(main.main, database.Migrations.steps, settings: ["ADMIN_TOKEN={admin_token}"], scene)
 }
+
+// Sets the clock to a time such as 2027-01-06T09:00:00Z.
+pub fn set_clock(to: Str) { move_clock((time.parse(to) else panic("a bad time")) - Clock.now()) }
 
 fn with_token(name: Str, token: Str) -> TestClient {
   as_user(name).with_header("authorization", "Bearer {token}")
