@@ -91,7 +91,7 @@ fn carry_out(designer: Designer, edit tx: Tx, request: Request, swap: Swap) -> R
   tx.must_change("""
     update {designer.requests()}
     set status = 'approved', replacement_id = {replacement_id},
-      decided_by = {designer.member.account_id}, decided_at = now()
+      decided_by = {designer.member.account_id}, decided_at = {swap.approved_at}
     where id = {request.id}
     """)
   requests.find(designer.member, edit tx, request.id.value)

@@ -3,7 +3,7 @@
 import json
 import time { Date }
 import server/scenarios { day, move_clock }
-import ./scenes { Ending, Site, new_site, species_body, with_server }
+import ./scenes { Ending, Site, new_site, planting_body, species_body, with_server }
 
 with scenarios
 
@@ -37,6 +37,12 @@ table When    | month: Int | date: Str    | a_year_on: Str {
   winter      | 12         | "2027-12-01" | "2028-12-01"
   long_ago    | 10         | "2025-10-01" | "2026-10-01"
   next_autumn | 11         | "2028-11-30" | "2029-11-30"
+
+  // At the start, the first is just too old and the last is just too far ahead.
+  too_old     | 2          | "2022-02-28" | "2023-02-28"
+  oldest      | 3          | "2022-03-01" | "2023-03-01"
+  furthest    | 3          | "2032-03-01" | "2033-03-01"
+  too_far     | 3          | "2032-03-02" | "2033-03-02"
 }
 
 type Few = Int where 1 <= it <= 4
@@ -116,6 +122,12 @@ fn World.meets_quotas(self, plants: [Plant]) -> Bool {
   @quotas.all((kind, minimum) => plants.count(plant => plant.kind == kind) >= minimum)
 }
 
+// Today's date in another year, as text. The clock never stops on February 29.
+fn years_from_today(years: Int) -> Text {
+  today = time.date(Clock.now())
+  "{today.year + years}-{today.month.zero_pad(2)}-{today.day.zero_pad(2)}"
+}
+
 // ## Changes
 
 fn World.change(edit self, change: Change) {
@@ -138,7 +150,13 @@ fn World.end(edit self, index: Int, ending: Ending) {
 }
 
 fn World.plant(edit self, plot: Plot, kind: Kind, count: Int, when: When) {
-  planting = @site.plant(@bed_ids[Int(plot)], @species_ids[Int(kind)], count, when.date)
+  body = planting_body(@bed_ids[Int(plot)], @species_ids[Int(kind)], count, when.date)
+  reply = @site.designer.post("{@site.path}/plantings", body)
+  is_allowed = when.date <= years_from_today(5)
+  expect reply.status() == if is_allowed { 201 } else { 400 }
+  if not is_allowed { return }
+
+  planting = reply.int_at("id")
   @plants.grow_by(count, Plant { planting, plot, kind, covered_to: when.a_year_on })
   @plantings.push((planting, kind))
 }
@@ -226,6 +244,7 @@ fn World.approve(edit self, index: Int) {
     and swapped == ask.count
     and all_fit
     and @seasons[Int(ask.kind)].months.has(ask.when.month)
+    and years_from_today(-5) <= ask.when.date <= years_from_today(5)
     and @meets_quotas(after)
   expect reply.status() == if is_allowed { 200 } else { 409 }
   if is_allowed {

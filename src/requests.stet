@@ -69,6 +69,9 @@ pub fn Request.proposal(self, member: Member, edit tx: Tx) -> Proposal {
     result.quantity == @quantity and result.planted_on == @planted_on
   }
 
+  // It's judged by the time at which it's looked at, however long ago it was made.
+  claim if succeeds { Clock.now returned result.now }
+
   // The season and the spread are those of the species that's asked for.
   claim if succeeds {
     any Tx.find<Species, sql.Rows<SpeciesTable>, Int>(_, _, id) returned some(wanted) {
@@ -103,6 +106,7 @@ pub fn Request.proposal(self, member: Member, edit tx: Tx) -> Proposal {
     quantity: @quantity,
     planted_on: @planted_on,
     warranty_months: projects.show_project(member, edit tx).warranty_months,
+    now: Clock.now(),
     season: replacement.season(),
     spread_cm: replacement.spread_cm,
     spacing_cm: row.required(tx.find<Bed>(member.beds(), planting.bed_id)).spacing_cm,

@@ -1,6 +1,7 @@
 // The rules for replacing plants. They use no database, so the caller gathers the facts.
 import json { Json }
 import time { Date }
+import ./dates
 import ./seasons { Season }
 import ./units { Centimeters, Months, PlantingDate, Quantity }
 import ./warranties
@@ -10,6 +11,7 @@ pub data Proposal {
   quantity: Quantity,
   planted_on: PlantingDate,
   warranty_months: Months,
+  now: Moment,
 
   // The replacement, and its bed
   season: Season,
@@ -47,6 +49,7 @@ pub fn Proposal.obstacles(self) -> List<Obstacle> {
 pub check Swap {
   pub quantity: Quantity,
   pub planted_on: PlantingDate,
+  pub approved_at: Moment,
   pub covered_through: Date,
   pub left_in_place: Size,  // of the planting that gives way
 }
@@ -60,6 +63,11 @@ pub fn Proposal.allow(self) -> Swap? {
   }
 
   claim if result is not none { @spread_cm <= @spacing_cm }
+
+  // Its date is within five years of the day that's saved as its approval's.
+  claim if result is some(swap) {
+    swap.approved_at == @now and dates.is_within_five_years(swap.planted_on, time.date(@now))
+  }
 
   // The bed has as many plants as before, and the project still has enough of a required native.
   claim if result is some(swap) {
@@ -78,6 +86,11 @@ pub fn Proposal.allow(self) -> Swap? {
       and (swap.covered_through == full_term or swap.covered_through == @covered_through)
   }
 
+  // Whatever date was typed, a swap adds no cover beyond five years and one term from now.
+  claim if result is some(swap) and swap.covered_through > @covered_through {
+    month_number(swap.covered_through) <= month_number(time.date(@now)) + 60 + @warranty_months
+  }
+
   if not @obstacles().is_empty() { return none }
 
   // A restart alone would cut the cover short if the replacement's date is the earlier one.
@@ -85,10 +98,13 @@ pub fn Proposal.allow(self) -> Swap? {
   Swap {
     quantity: @quantity,
     planted_on: @planted_on,
+    approved_at: @now,
     covered_through: if restarted > @covered_through { restarted } else { @covered_through },
     left_in_place: @remaining - @quantity,
   }
 }
+
+spec fn month_number(date: Date) -> Int { date.year * 12 + date.month }
 
 pub fn Proposal.explain(self, obstacle: Obstacle) -> Text {
   match obstacle {

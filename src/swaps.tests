@@ -8,6 +8,7 @@ fn tight() -> Proposal {
     quantity: 4,
     planted_on: date("2027-05-31"),
     warranty_months: 12,
+    now: date("2027-01-06").start_of_day(),
     season: Season { start: MonthDay { month: 3, day: 1 }, end: MonthDay { month: 5, day: 31 } },
     spread_cm: 60,
     spacing_cm: 60,
