@@ -230,5 +230,17 @@ pub Migrations is db.Schema {
             where project_id = planting.project_id and planting_id = planting.replaced_id)
         """,
     ).ignorable(),
+
+    // This is only checked as a replacement is added, so those from before the rule stay.
+    db_rules.on_insert(
+      "replacement_is_within_five_years",
+      "planting",
+      """
+        new.replaced_id is null or exists (select 1 from request
+          where project_id = new.project_id and replacement_id = new.id
+            and new.planted_on between (decided_at at time zone 'UTC')::date - interval '5 years'
+              and (decided_at at time zone 'UTC')::date + interval '5 years')
+        """,
+    ),
   ]
 }

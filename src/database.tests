@@ -1,7 +1,7 @@
 import sql
 import server/scenarios
 import server/test_db
-import ./scenes { Garden, new_garden, species_body, with_server }
+import ./scenes { Garden, new_garden, set_clock, species_body, with_server }
 
 with scenarios
 
@@ -95,6 +95,18 @@ test "the database takes a replacement at the edge of its season and its spacing
   (start, end) = each(("05-01", "05-01"), ("05-01", "02-29"), ("11-01", "05-01"))
   with_pending_request(garden => {
     correct_sedge(garden, 60, start, end)
+    expect save_approval(Saved {}) succeeds
+  })
+}
+
+test "the database takes a replacement only within five years of the day of its approval" {
+  with_pending_request(_ => {
+    for now in ["2022-04-30T23:59:00Z", "2032-05-02T00:00:00Z"] {
+      set_clock(now)
+      expect_approval_refused("replacement_is_within_five_years", Saved {})
+    }
+
+    set_clock(each("2022-05-01T00:00:00Z", "2032-05-01T23:59:00Z"))
     expect save_approval(Saved {}) succeeds
   })
 }
