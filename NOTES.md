@@ -1,8 +1,8 @@
 # Notes
 
 ## Open questions about the spec
-- **How far ahead may a planting date be?** Up to 2999. Approving 2072 in mistake for 2027 gives cover
-  to 2073, which nothing can shorten. The alternative is a window around the day of the approval.
+- **Should a request dated before 1900 or after 2999 be saved, with `date_too_far`?** It isn't. It
+  gets 400 for its `planted_on`, since it's outside the dates that are stored at all.
 - **How is a mistaken planting corrected once a request names it?** It can't be, even if that request
   was withdrawn or rejected, so it goes on counting toward its quota. The alternative is to let a
   designer void it.
@@ -18,6 +18,7 @@
 6. Only a project's designers decide its requests, and nobody outside it sees or changes it.
 7. Once the admin has replaced my token, nothing more is saved with the old one, even by a write that
    was already under way.
+8. No replacement is approved for a date more than five years from the day of its approval.
 
 ## Rules that the owner has settled
 - A quota counts the approved design, whatever its dates, and can't be set above the count. So a
@@ -42,6 +43,9 @@
   has obstacles, and a blocked approval leaves it pending.
 - Season and spacing are checked when a replacement is approved. They don't limit a designer's own
   plantings.
+- An approval's day is that of its `decided_at`, which is taken once it has its project's lock.
+- A saved planting or approval stands, however far off its date is. A swap of those plants keeps
+  their cover.
 - A warranty runs through the same day of the month, `warranty_months` after planting, or that
   month's last day if it's shorter. Days are UTC's. A swap restarts it even if it had ended.
 - A planting can be deleted, with its warranty, unless a request refers to it or a quota needs it.

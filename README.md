@@ -23,6 +23,7 @@ api() { curl -s -X "$2" "127.0.0.1:8080$3" -H "Authorization: Bearer $1" ${4:+--
 field() { python3 -c "import json, sys; print(json.load(sys.stdin)['$1'])"; }
 account() { api $ADMIN_TOKEN POST /accounts "{\"name\": \"$1\", \"role\": \"$2\"}" | field id; }
 token() { api $ADMIN_TOKEN POST /accounts/$1/token | field token; }
+year=$(($(date -u +%Y) + 1))
 
 dana=$(account Dana designer); carl=$(account Carl contractor); olga=$(account Olga owner)
 designer=$(token $dana); contractor=$(token $carl); owner=$(token $olga)
@@ -33,14 +34,14 @@ api $designer PUT $p/members/$olga
 api $designer POST $p/beds '{"name": "Border", "spacing_cm": 60}'
 api $designer POST $p/species '{"name": "Aster", "season_start": "03-01", "season_end": "05-31", "spread_cm": 50}'
 api $designer POST $p/species '{"name": "Sedge", "season_start": "10-01", "season_end": "04-30", "spread_cm": 40}'
-api $designer POST $p/plantings '{"bed_id": 1, "species_id": 1, "quantity": 10, "planted_on": "2030-04-01"}'
+api $designer POST $p/plantings '{"bed_id": 1, "species_id": 1, "quantity": 10, "planted_on": "'$year'-04-01"}'
 api $designer PUT $p/quotas/1 '{"minimum": 6}'
 
-api $contractor POST $p/requests '{"planting_id": 1, "species_id": 2, "quantity": 4, "planted_on": "2030-04-15"}'
+api $contractor POST $p/requests '{"planting_id": 1, "species_id": 2, "quantity": 4, "planted_on": "'$year'-04-15"}'
 api $designer POST $p/requests/1/approve
 api $owner GET $p/warranties    # 6 asters, and 4 sedges that replaced asters
 
-api $contractor POST $p/requests '{"planting_id": 1, "species_id": 2, "quantity": 1, "planted_on": "2030-07-01"}'
+api $contractor POST $p/requests '{"planting_id": 1, "species_id": 2, "quantity": 1, "planted_on": "'$year'-07-01"}'
 api $designer POST $p/requests/2/approve    # 409: out of season, and below the quota
 ```
 
@@ -78,23 +79,28 @@ approval can succeed under the same key once its obstacle has gone. A different 
 that has succeeded gets 409 `key_reused`. A call for a new token ignores the key.
 
 An approval that the rules block gets 409, with `obstacles`. Each has a `message` with the numbers,
-and a `code`: `out_of_season`, `too_wide`, `below_quota` or `already_replaced`. A pending request
-shows the same list when it's made, and when it's fetched by its id.
+and a `code`: `out_of_season`, `too_wide`, `below_quota`, `already_replaced` or `date_too_far`. A
+pending request shows the same list when it's made, and when it's fetched by its id.
+
+A replacement's `planted_on` may be up to five years before or after the day of its approval. Days are
+UTC's, and five years from February 29 is February 28.
 
 ## How the rules are checked
 
 ### Proved
 **The decision,** for the facts that it's given (src/swaps.stet):
-- A swap is allowed exactly when its date is in season, its spread is within the spacing, the
-  planting has enough plants left, and the replaced species stays at or above its minimum. Each of
-  those that fails is listed as an obstacle. Seasons that run over New Year are included.
+- A swap is allowed exactly when its date is in season and within five years of today, its spread is
+  within the spacing, the planting has enough plants left, and the replaced species stays at or above
+  its minimum. Each of those that fails is listed as an obstacle. Seasons that run over New Year are
+  included.
 - The plants left in place and their replacements add up to what was there.
 - The replacement's warranty ends a full term after its planting date, or when the old one would
-  have, whichever is later.
+  have, whichever is later. So a swap adds no cover past the month that's five years and a term away.
 
 **The approval around it** (src/requests.stet and src/approvals.stet):
-- The facts are the request's own quantity and date, and the answers to lookups of the species that's
-  asked for, of the replaced planting with its bed, quota and warranty, and of the project's term.
+- The facts are the request's own quantity and date, the clock's time during the approval, and the
+  answers to lookups of the species that's asked for, of the replaced planting with its bed, quota
+  and warranty, and of the project's term.
 - Only a request that was read as pending is carried out, and with the swap that was allowed for it.
   An approval that doesn't end in an error is blocked if it has an obstacle, and otherwise is carried
   out once, recording one warranty with that swap's end date.
@@ -117,7 +123,8 @@ written to, or that it makes writes take turns. The claims about writes cover `O
 ### Checked by the database at every commit
 These hold whichever route writes (src/database.stet). A test sends a write that breaks each.
 - Each quota is met.
-- A replacement is in season and fits its bed when it's added.
+- A replacement is in season and fits its bed when it's added, and is dated within five years of its
+  request's `decided_at`.
 - Each replacement has an approved request, and each approved request has a replacement with its
   species, quantity and date, in place of the planting that it named.
 - A replacement has the bed and the original of the planting that it replaced, and cover that's no

@@ -1,4 +1,5 @@
 // How far from today a planting date may be.
+import tasks
 import server/scenarios
 import ./scenes {
   Garden, new_garden, obstacles, planting_body, request_body, set_clock, species_body, with_server,
@@ -78,6 +79,39 @@ test "an approval is judged on its own day" {
     set_clock("2027-01-07T00:00:00Z")
     expect site.approve(ahead).status() == 200
     expect obstacles(site.approve(behind)) == ["date_too_far"]
+  })
+}
+
+test "five years from February 29 is February 28, either way" {
+  with_january_garden(garden => {
+    site = garden.site
+    set_clock("2028-02-29T09:00:00Z")
+    for date in ["2023-02-28", "2033-02-28"] {
+      expect site.approve(ask_for_a_sedge(garden, date)).status() == 200
+    }
+
+    for date in ["2023-02-27", "2033-03-01"] {
+      expect obstacles(site.approve(ask_for_a_sedge(garden, date))) == ["date_too_far"]
+    }
+  })
+}
+
+test "approvals that run over midnight are each saved under the day that they were judged on" {
+  (date, good_day) = each(("2032-01-07", "2027-01-07"), ("2022-01-06", "2027-01-06"))
+  with_january_garden(garden => {
+    requests = List.filled_by(8, _ => ask_for_a_sedge(garden, date))
+    set_clock("2027-01-06T23:59:59.900Z")
+    replies = tasks.map(requests, request => garden.site.approve(request))
+    for reply in replies {
+      if reply.status() == 200 {
+        expect reply.text_at("decided_at").starts_with(good_day)
+      } else {
+        expect obstacles(reply) == ["date_too_far"]
+      }
+    }
+
+    // Midnight did fall among them.
+    expect 0 < replies.count(reply => reply.status() == 200) < 8
   })
 }
 

@@ -26,7 +26,7 @@ pub data Proposal {
 
 pub data NativeCount { plants: Size, minimum: Quantity }
 
-pub type Obstacle = already_replaced | out_of_season | too_wide | below_quota
+pub type Obstacle = already_replaced | out_of_season | too_wide | below_quota | date_too_far
 pub Obstacle is Json
 
 // Returns every reason why this can't be approved.
@@ -36,12 +36,14 @@ pub fn Proposal.obstacles(self) -> List<Obstacle> {
   claim result.has(:too_wide) == (@spread_cm > @spacing_cm)
   claim result.has(:below_quota)
     == (@quota is some(quota) and quota.plants < quota.minimum + @quantity)
+  claim result.has(:date_too_far) == not dates.is_within_five_years(@planted_on, time.date(@now))
 
   var found = List<Obstacle>()
   if @quantity > @remaining { found.push(:already_replaced) }
   if not @season.has(@planted_on) { found.push(:out_of_season) }
   if @spread_cm > @spacing_cm { found.push(:too_wide) }
   if @quota is some(quota) and quota.plants - @quantity < quota.minimum { found.push(:below_quota) }
+  if not dates.window_at(@now).has(@planted_on) { found.push(:date_too_far) }
   found
 }
 
@@ -116,6 +118,10 @@ pub fn Proposal.explain(self, obstacle: Obstacle) -> Text {
     :below_quota => {
       quota = @quota else panic("only a proposal with a quota can fall below it")
       "it would take {@quantity} of the project's {quota.plants} plants of a required native, whose minimum is {quota.minimum}"
+    }
+    :date_too_far => {
+      window = dates.window_at(@now)
+      "{@planted_on} is more than five years from today, which allows {window.earliest} to {window.latest}"
     }
   }
 }

@@ -1,5 +1,7 @@
 #!/usr/bin/env python3
 """Runs two copies of the built server on one database, races them, and sends the largest inputs."""
+import calendar
+import datetime
 import json
 import os
 import subprocess
@@ -11,6 +13,14 @@ from concurrent.futures import ThreadPoolExecutor
 ADMIN = "the-admin-token-for-this-script"
 PORTS = [int(os.environ["PORT"]), int(os.environ["PORT"]) + 1]
 HTTP = urllib.request.build_opener(urllib.request.ProxyHandler({}))
+
+TODAY = datetime.datetime.now(datetime.timezone.utc).date()
+NEXT_SPRING = f"{TODAY.year + 1}-04-01"
+
+
+def years_after(date, years):
+    year = date.year + years
+    return date.replace(year=year, day=min(date.day, calendar.monthrange(year, date.month)[1]))
 
 
 def call(token, method, path, body=None, copy=0):
@@ -89,7 +99,7 @@ def race_for_a_quota():
     project = Project("race")
     bed = project.add("/beds", name="Border", spacing_cm=60)
     aster, sedge = project.add_species("Aster"), project.add_species("Sedge")
-    one = {"quantity": 1, "planted_on": "2900-04-01"}
+    one = {"quantity": 1, "planted_on": NEXT_SPRING}
     plantings = [project.add("/plantings", bed_id=bed, species_id=aster, **one) for _ in range(120)]
     project.send("designer", "PUT", f"/quotas/{aster}", {"minimum": 75})
     requests = [project.add("/requests", planting_id=p, species_id=sedge, **one) for p in plantings]
@@ -112,7 +122,7 @@ def race_to_decide():
     project = Project("decisions")
     bed = project.add("/beds", name="Border", spacing_cm=60)
     aster, sedge = project.add_species("Aster"), project.add_species("Sedge")
-    date = {"planted_on": "2900-04-01"}
+    date = {"planted_on": NEXT_SPRING}
     asters = project.add("/plantings", bed_id=bed, species_id=aster, quantity=100, **date)
     decisions = [
         ("designer", "approve", None),
@@ -145,7 +155,7 @@ def race_a_new_token():
     """A stolen token adds plantings from 24 connections, until the admin replaces it."""
     project = Project("theft")
     bed, aster = project.add("/beds", name="Border", spacing_cm=60), project.add_species("Aster")
-    planting = {"bed_id": bed, "species_id": aster, "quantity": 1, "planted_on": "2900-04-01"}
+    planting = {"bed_id": bed, "species_id": aster, "quantity": 1, "planted_on": NEXT_SPRING}
 
     def plant_until_refused(thread):
         for _ in range(1000):
@@ -170,7 +180,8 @@ def swap_the_largest_planting_many_times():
     project = Project(name, warranty_months=1200)
     bed = project.add("/beds", name=name, spacing_cm=100_000)
     original, *others = [project.add_species(each, 100_000) for each in [name, "Sedge", "Fern"]]
-    most = {"quantity": 1_000_000, "planted_on": "2999-12-31"}
+    latest = years_after(TODAY, 5)
+    most = {"quantity": 1_000_000, "planted_on": str(latest)}
     first = planting = project.add("/plantings", bed_id=bed, species_id=original, **most)
     for turn in range(200):
         request = project.add(
@@ -182,7 +193,7 @@ def swap_the_largest_planting_many_times():
     assert (item["planting_id"], item["plants"]) == (planting, 1_000_000), item
     assert (item["species"], item["replaced_species"]) == ("Fern", "Sedge"), item
     assert (item["original_id"], item["original_species"]) == (first, name), item
-    assert item["ends_on"] == "3099-12-31", item
+    assert item["ends_on"] == str(years_after(latest, 100)), item
     assert len(project.send("owner", "GET", "/requests")["items"]) == 100
 
 
