@@ -83,7 +83,8 @@ and a `code`: `out_of_season`, `too_wide`, `below_quota`, `already_replaced` or 
 pending request shows the same list when it's made, and when it's fetched by its id.
 
 A replacement's `planted_on` may be up to five years before or after the day of its approval. Days are
-UTC's, and five years from February 29 is February 28.
+UTC's, and five years from February 29 is February 28. A designer's own planting may be as old as
+1900, but one that's more than five years ahead gets 400, with the `code` `date_too_far`.
 
 ## How the rules are checked
 
@@ -136,6 +137,7 @@ These hold whichever route writes (src/database.stet). A test sends a write that
 - **Races.** An approval meets another, a raised quota, a correction of its species or its bed, a
   rejection, a withdrawal and a new token, each in a sample of simulated orders. Approvals,
   rejections, withdrawals and a new token also race on two real servers.
+- **The limit on a designer's planting date.**
 - **Faults and repeats:** crashes and lost replies during an approval, and idempotency keys.
 - **What members are shown:** the owner's list, quotas' counts and requests' statuses, against a
   plant-by-plant model. Its steps approve, reject and withdraw requests, add and delete plantings,

@@ -134,6 +134,10 @@ test "a designer's planting may be old, but not more than five years ahead" {
     for date in ["2032-01-06", "1990-04-01", "1900-01-01"] { expect_planting_saved(garden, date) }
     for date in ["2032-01-07", "2072-04-15", "3027-04-15"] { expect_planting_too_far(garden, date) }
 
+    too_old = planting_body(garden.bed, garden.aster, 1, "1899-12-31")
+    expect garden.site.designer.post("{garden.site.path}/plantings", too_old).body
+      == `{"error":"planted_on: must be in the years 1900 to 2999","field":"planted_on"}`
+
     set_clock("2028-02-29T09:00:00Z")
     expect_planting_saved(garden, "2033-02-28")
     expect_planting_too_far(garden, "2033-03-01")

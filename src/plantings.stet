@@ -2,6 +2,7 @@
 import error
 import json { Json }
 import sql { Row }
+import time { Date }
 import server/db { Page, Tx }
 import server/http { Created }
 import server/owned
@@ -11,6 +12,7 @@ import server/verbs { Verbs }
 import ./access { Designer, Identity, Member, Plantings }
 import ./units { PlantingDate, Quantity }
 import ./beds
+import ./dates
 import ./projects
 import ./species
 import ./warranties
@@ -43,14 +45,20 @@ fn show_planting(member: Member, edit tx: Tx, id: Int) -> Planting {
   error.found(tx.find<Planting>(member.plantings(), id))
 }
 
-data NewPlanting is Json {
-  bed_id: Int,
-  species_id: Int,
-  planted_on: PlantingDate,
-  quantity: Quantity,
+data NewPlanting is Json { bed_id: Int, species_id: Int, planted_on: Date, quantity: Quantity }
+
+// An old date is accepted, since a site has existing plants.
+fn check_date(date: Date, now: Moment) -> PlantingDate {
+  if date > dates.window_at(now).latest {
+    refusal = error.bad_request("must be at most five years ahead", code: "date_too_far")
+    fail error.with_field(refusal, "planted_on")
+  }
+
+  error.check_field("planted_on", PlantingDate.of(date), "must be in the years 1900 to 2999")
 }
 
 fn add_planting(designer: Designer, edit tx: Tx, new: NewPlanting) -> Created<Planting> {
+  planted_on = check_date(new.planted_on, Clock.now())
   member = designer.member
   _ = tx.find<beds.Bed>(member.beds(), new.bed_id) else fail error.not_found("there's no such bed")
   _ = tx.find<species.Species>(member.species(), new.species_id)
@@ -58,11 +66,11 @@ fn add_planting(designer: Designer, edit tx: Tx, new: NewPlanting) -> Created<Pl
 
   planting = row.required(tx.execute_one<Planting>("""
     insert into {designer.plantings()} (bed_id, species_id, planted_on, quantity, remaining)
-    values ({new.bed_id}, {new.species_id}, {new.planted_on}, {new.quantity}, {new.quantity})
+    values ({new.bed_id}, {new.species_id}, {planted_on}, {new.quantity}, {new.quantity})
     returning *
     """))
   months = projects.show_project(member, edit tx).warranty_months
-  warranties.record(designer, edit tx, planting.id, warranties.end_of(new.planted_on, months))
+  warranties.record(designer, edit tx, planting.id, warranties.end_of(planted_on, months))
   Created(planting)
 }
 
