@@ -65,6 +65,7 @@ type Step =
   | ask(Ask)
   | ask_and_approve(Ask)
   | ask_change_and_approve(Ask, Change)
+  | ask_end_and_delete(Ask, Ending)
   | approve(pick: u8)
   | change(Change)
 
@@ -164,7 +165,11 @@ fn World.plant(edit self, plot: Plot, kind: Kind, count: Int, when: When) {
 fn World.delete_planting(edit self, index: Int) {
   id = @plantings[index].0
   after = @plants.filter(plant => plant.planting != id)
-  is_in_use = @requests.any(asked => asked.planting == id or asked.replacement == id)
+  is_in_use = @requests.any(asked => {
+    has_ended = asked.status == "rejected" or asked.status == "withdrawn"
+    (asked.planting == id and not has_ended) or asked.replacement == id
+  })
+
   is_allowed = not is_in_use and @meets_quotas(after)
   reply = @site.designer.delete("{@site.path}/plantings/{id}")
   expect reply.status() == if is_allowed { 204 } else { 409 }
@@ -302,10 +307,13 @@ fn World.expect_same_quotas(self) {
   expect shown == expected.sorted()
 }
 
-fn World.expect_same_statuses(self) {
+fn World.expect_same_requests(self) {
   listed = @site.owner.get("{@site.path}/requests")
-  expect List.filled_by(listed.int_at("items.size"), i => listed.text_at("items.{i}.status"))
-    == @requests.map(asked => asked.status)
+  shown = List.filled_by(listed.int_at("items.size"), i => {
+    (listed.text_at("items.{i}.status"), listed.int_at("items.{i}.planting_id"))
+  })
+
+  expect shown == @requests.map(asked => (copy asked.status, asked.planting))
 }
 
 fn World.take_step(edit self, step: Step) {
@@ -316,6 +324,10 @@ fn World.take_step(edit self, step: Step) {
       index = @ask(ask) else return
       @change(change)
       @approve(index)
+    }
+    :ask_end_and_delete(ask, ending) => {
+      @end(@ask(ask) else return, ending)
+      @change(:delete_planting(ask.pick))
     }
     :approve(pick) => @approve(picked(pick, @requests.size) else return)
     :change(change) => @change(change)
@@ -330,7 +342,7 @@ test "the server agrees with a plain list of plants" (steps: Steps) {
       world.take_step(step)
       world.expect_same_warranties()
       world.expect_same_quotas()
-      world.expect_same_statuses()
+      world.expect_same_requests()
     }
   })
 }

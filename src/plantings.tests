@@ -1,6 +1,7 @@
-import server/scenarios
+import tasks
+import server/scenarios { Reply }
 import ./scenes {
-  Ending, new_garden, new_site, obstacles, planting_body, request_body, with_server,
+  Ending, Garden, new_garden, new_site, obstacles, planting_body, request_body, with_server,
 }
 
 with scenarios
@@ -93,5 +94,75 @@ test "both sides of an approved swap stay" {
 
     expect site.covered() == ["6 Aster in Border to 2028-04-01", "4 Sedge in Border to 2028-04-15"]
     expect site.owner.get("{site.path}/warranties").text_at("items.1.replaced_species") == "Aster"
+  })
+}
+
+// A second designer deletes the asters during another call, in every order of the server's steps.
+fn delete_asters_during(garden: Garden, call: concurrent fn() -> Reply) -> (Reply, Reply) {
+  other = garden.site.add_member("second designer", "designer").client
+  path = "{garden.site.path}/plantings/{garden.asters}"
+  (deletion, reply) = simulate(only: [], () => tasks.all(() => other.delete(path), call))
+  expect other.get(path).status() == if deletion.status() == 204 { 404 } else { 200 }
+  (deletion, reply)
+}
+
+test "a request that's made as its planting is deleted either keeps it or gets 404" {
+  with_server(() => {
+    garden = new_garden()
+    (site, path) = (garden.site, "{garden.site.path}/requests")
+    body = request_body(garden.asters, garden.sedge, 4)
+    (deletion, made) = delete_asters_during(garden, () => site.contractor.post(path, body))
+    if made.status() == 201 {
+      expect deletion.text_at("code") == "in_use"
+      expect site.approve("{path}/{made.int_at("id")}").status() == 200
+    } else {
+      expect made.status() == 404 and deletion.status() == 204
+      expect site.owner.get(path).int_at("items.size") == 0
+    }
+  })
+}
+
+test "a planting that's deleted as a request on it is approved stays" {
+  with_server(() => {
+    garden = new_garden()
+    site = garden.site
+    request = site.ask(garden.asters, garden.sedge, 10)
+    (deletion, approval) = delete_asters_during(garden, () => site.approve(request))
+    expect approval.status() == 200 and deletion.text_at("code") == "in_use"
+    expect site.owner.get("{site.path}/warranties").text_at("items.0.original_species") == "Aster"
+  })
+}
+
+test "a request that ends as its planting is deleted is kept" {
+  ending = each(Ending.all)
+  with_server(() => {
+    garden = new_garden()
+    site = garden.site
+    request = site.ask(garden.asters, garden.sedge, 4)
+    (deletion, ended) = delete_asters_during(garden, () => site.end(request, ending))
+    expect ended.status() == 200 and site.owner.get(request).body == ended.body
+    if deletion.status() != 204 {
+      expect deletion.text_at("code") == "in_use"
+      expect site.designer.delete("{site.path}/plantings/{garden.asters}").status() == 204
+    }
+  })
+}
+
+test "a deletion and an approval that would each pass alone can't break a quota together" {
+  with_server(() => {
+    garden = new_garden()
+    site = garden.site
+    expect site.end(site.ask(garden.asters, garden.sedge, 1), :withdrawn).status() == 200
+    request = site.ask(site.plant(garden.bed, garden.aster, 10), garden.sedge, 4)
+    expect site.set_quota(garden.aster, 10).status() == 200
+    (deletion, approval) = delete_asters_during(garden, () => site.approve(request))
+    plants = site.owner.get("{site.path}/quotas").int_at("items.0.plants")
+    if approval.status() == 200 {
+      expect deletion.status() == 409 and deletion.contains("fewer of a required native")
+      expect plants == 16
+    } else {
+      expect deletion.status() == 204 and obstacles(approval) == ["below_quota"]
+      expect plants == 10
+    }
   })
 }
