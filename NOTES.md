@@ -3,9 +3,6 @@
 ## Open questions about the spec
 - **Should a request dated before 1900 or after 2999 be saved, with `date_too_far`?** It isn't. It
   gets 400 for its `planted_on`, since it's outside the dates that are stored at all.
-- **How is a mistaken planting corrected once a request names it?** It can't be, even if that request
-  was withdrawn or rejected, so it goes on counting toward its quota. The alternative is to let a
-  designer void it.
 
 ## Rules that must always hold
 1. No replacement is approved for a date outside its planting season.
@@ -19,6 +16,8 @@
 7. Once the admin has replaced my token, nothing more is saved with the old one, even by a write that
    was already under way.
 8. No replacement is approved for a date more than five years from the day of its approval.
+9. Deleting a planting never loses a request, breaks a chain of swaps or leaves a quota unmet, even
+   when a request on it is made or decided at the same moment.
 
 ## Rules that the owner has settled
 - A quota counts the approved design, whatever its dates, and can't be set above the count. So a
@@ -48,7 +47,6 @@
   their cover.
 - A warranty runs through the same day of the month, `warranty_months` after planting, or that
   month's last day if it's shorter. Days are UTC's. A swap restarts it even if it had ended.
-- A planting can be deleted, with its warranty, unless a request refers to it or a quota needs it.
 - A project may have several members in each role. A designer can't remove themselves, and a removed
   contractor's pending requests can still be decided.
 - An account's role never changes. The admin manages accounts, and can't be a project's member.

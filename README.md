@@ -86,6 +86,10 @@ A replacement's `planted_on` may be up to five years before or after the day of 
 UTC's, and five years from February 29 is February 28. A designer's own planting may be as old as
 1900, but one that's more than five years ahead gets 400, with the `code` `date_too_far`.
 
+Deleting a planting takes it out of the warranties and its quota's count. It gets 409 `in_use` if a
+pending or approved request names the planting, or an approval made it, and 409 if a quota needs it.
+Its rejected and withdrawn requests stay as they were, with the same `planting_id`.
+
 ## How the rules are checked
 
 ### Proved
@@ -131,16 +135,18 @@ These hold whichever route writes (src/database.stet). A test sends a write that
 - A replacement has the bed and the original of the planting that it replaced, and cover that's no
   shorter.
 - Each planting has a warranty, and has lost exactly the plants of its approved requests.
+- A pending or approved request's planting is in its project, and neither side of a swap is deleted.
 - A decided request is never updated.
 
 ### Only tested
 - **Races.** An approval meets another, a raised quota, a correction of its species or its bed, a
-  rejection, a withdrawal and a new token, each in a sample of simulated orders. Approvals,
-  rejections, withdrawals and a new token also race on two real servers.
+  rejection, a withdrawal and a new token, each in a sample of simulated orders. So does a
+  planting's deletion meet a new request, each decision, and an approval under the same quota.
+  Approvals, rejections, withdrawals, deletions and a new token also race on two real servers.
 - **The limit on a designer's planting date.**
 - **Faults and repeats:** crashes and lost replies during an approval, and idempotency keys.
-- **What members are shown:** the owner's list, quotas' counts and requests' statuses, against a
-  plant-by-plant model. Its steps approve, reject and withdraw requests, add and delete plantings,
-  set and lift quotas, correct species and beds, and let warranties end.
+- **What members are shown:** the owner's list, quotas' counts and requests' statuses and plantings,
+  against a plant-by-plant model. Its steps approve, reject and withdraw requests, add and delete
+  plantings, set and lift quotas, correct species and beds, and let warranties end.
 - **Sign-in, and who may see and change what.** An outsider gets the same replies whichever of two
   sets of data a project holds. Both have as many rows, since ids do show that (see NOTES.md).

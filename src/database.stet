@@ -242,5 +242,20 @@ pub Migrations is db.Schema {
               and (decided_at at time zone 'UTC')::date + interval '5 years')
         """,
     ),
+
+    // A rejected or withdrawn request may outlast its planting, so a rule takes over from the
+    // foreign key. Ids are never used again, so such a request can't come to name another planting.
+    db_rules.always(
+      "request_has_its_planting",
+      "request",
+      """
+        status in ('rejected', 'withdrawn') or exists (select 1 from planting
+          where project_id = request.project_id and id = request.planting_id)
+        """,
+    ).ignorable(),
+    db.step(
+      "let_requests_outlast_plantings",
+      "alter table request drop constraint request_project_id_planting_id_fkey",
+    ).ignorable(),
   ]
 }

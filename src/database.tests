@@ -26,6 +26,24 @@ test "the database refuses writes that break the rules" {
   })
 }
 
+test "the database keeps the planting of a request that's pending or approved" {
+  with_pending_request(garden => {
+    expect_refused("request_has_its_planting", "delete from planting")
+    expect_refused(
+      "request_has_its_planting",
+      """
+        insert into request (project_id, planting_id, species_id, quantity, planted_on, requested_by)
+        select project_id, {new_garden("park").asters}, species_id, 1, planted_on, 'someone'
+        from request
+        """,
+    )
+
+    expect save_approval(Saved {}) succeeds
+    expect_refused("replaced_id", "delete from planting where id = {garden.asters}")
+    expect_refused("replacement_id", "delete from planting where replaced_id is not null")
+  })
+}
+
 // What an approval saves. The defaults are right for request 1 of `with_pending_request`.
 data Saved {
   bed_id: Int = 1,

@@ -74,11 +74,13 @@ fn add_planting(designer: Designer, edit tx: Tx, new: NewPlanting) -> Created<Pl
   Created(planting)
 }
 
-// This is for one that was entered by mistake. Its warranty goes with it.
+// This is for one that was entered by mistake. Its warranty goes with it, and its rejected and
+// withdrawn requests stay. The database refuses if a quota needs it.
 fn remove_planting(designer: Designer, edit tx: Tx, id: Int) {
   request = tx.one<Int>("""
     select id from {designer.member.requests()}
-    where planting_id = {id} or replacement_id = {id} order by id limit 1
+    where (planting_id = {id} and status in ('pending', 'approved')) or replacement_id = {id}
+    order by id limit 1
     """)
   if request is some(request_id) {
     fail error.conflict("request {request_id} refers to that planting", code: "in_use")

@@ -34,8 +34,8 @@ pub Status is Json, Row
 
 pub data Request is Json, Row {
   id: Id<Requests>,
-  planting_id: Int,
-  species_id: Int,  // the replacement's
+  planting_id: Int,  // which may have been deleted, if this was rejected or withdrawn
+  species_id: Int,   // the replacement's
   quantity: Quantity,
   planted_on: PlantingDate,
   note: Text?,
@@ -63,7 +63,8 @@ pub fn find_pending(member: Member, edit tx: Tx, id: Int) -> Request {
 
 // ## What stands in a request's way
 
-// Gathers what the rules need to know, as it is now. Foreign keys keep each of these rows in place.
+// Gathers what the rules need to know, as it is now. The database keeps each of these rows in place
+// while the request is pending.
 pub fn Request.proposal(self, member: Member, edit tx: Tx) -> Proposal {
   claim if succeeds {
     result.quantity == @quantity and result.planted_on == @planted_on

@@ -151,6 +151,38 @@ def race_to_decide():
     assert covered == [("Aster", 100 - approved)] + [("Sedge", 1)] * approved, covered
 
 
+def race_to_delete():
+    """Each of 60 plantings is deleted as its request is withdrawn and another is made."""
+    project = Project("mistakes")
+    bed = project.add("/beds", name="Border", spacing_cm=60)
+    aster, sedge = project.add_species("Aster"), project.add_species("Sedge")
+    one = {"quantity": 1, "planted_on": NEXT_SPRING}
+
+    kept = []
+    with ThreadPoolExecutor(3) as pool:
+        for turn in range(60):
+            planting = project.add("/plantings", bed_id=bed, species_id=aster, **one)
+            ask = {"planting_id": planting, "species_id": sedge, **one}
+            first = project.add("/requests", **ask)
+            calls = [
+                ("contractor", "POST", f"/requests/{first}/withdraw", None),
+                ("designer", "DELETE", f"/plantings/{planting}", None),
+                ("contractor", "POST", "/requests", ask),
+            ]
+
+            def send(place):
+                role, method, path, body = calls[place]
+                return call(project.tokens[role], method, project.path + path, body, (turn + place) % 2)
+
+            withdrawal, deletion, second = pool.map(send, range(3))
+            assert withdrawal == (200, project.send("owner", "GET", f"/requests/{first}")), withdrawal
+            assert (deletion[0], second[0]) in [(204, 404), (409, 201)], (deletion, second)
+            if second[0] == 201:
+                kept.append(planting)
+
+    assert [item["planting_id"] for item in project.covered()] == kept
+
+
 def race_a_new_token():
     """A stolen token adds plantings from 24 connections, until the admin replaces it."""
     project = Project("theft")
@@ -204,6 +236,7 @@ if __name__ == "__main__":
         wait_for(1)
         race_for_a_quota()
         race_to_decide()
+        race_to_delete()
         race_a_new_token()
         swap_the_largest_planting_many_times()
     finally:
