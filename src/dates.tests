@@ -143,3 +143,25 @@ test "a designer's planting may be old, but not more than five years ahead" {
     expect_planting_too_far(garden, "2033-03-01")
   })
 }
+
+// The clock is set forward to save them, as if that had been done before there was a limit.
+test "plantings and approvals that are already saved stand, however far off their dates" {
+  with_january_garden(garden => {
+    site = garden.site
+    set_clock("2072-01-06T09:00:00Z")
+    expect_planting_saved(garden, "2072-04-01")
+    request = site.ask(garden.asters, garden.sedge, 4, "2072-04-15")
+    approval = site.approve(request)
+
+    set_clock("2027-01-06T10:00:00Z")
+    expect site.owner.get(request).body == approval.body
+    expect site.approve(site.ask(approval.int_at("replacement_id"), garden.aster, 1)).status()
+      == 200
+    expect site.covered() == [
+      "6 Aster in Border to 2028-04-01",
+      "1 Aster in Border to 2073-04-01",
+      "3 Sedge in Border to 2073-04-15",
+      "1 Aster in Border to 2073-04-15",
+    ]
+  })
+}
