@@ -1,0 +1,34 @@
+// Text that people write.
+import server/scenarios { Reply, checkpoint }
+import ./scenes { new_garden, request_body, species_body, with_server }
+
+with scenarios
+
+fn expect_nul_refused(field: Str, send: fn() -> Reply) {
+  since = checkpoint()
+  refusal = send()
+  expect refusal.status() == 400 and refusal.text_at("field") == field
+  expect refusal.text_at("error").contains("NUL")
+  expect not since.was_logged("postgres")
+}
+
+test "a name, a note or a reason with a NUL gets a refusal that says so" {
+  with_server(() => {
+    garden = new_garden()
+    site = garden.site
+    expect_nul_refused(
+      "name",
+      () => site.designer.post("{site.path}/species", species_body("Fe\0rn")),
+    )
+
+    noted = request_body(garden.asters, garden.sedge, 4).replace("}", `,"note":"Sold\u0000out"}`)
+    expect_nul_refused("note", () => site.contractor.post("{site.path}/requests", noted))
+
+    request = site.ask(garden.asters, garden.sedge, 4)
+    expect_nul_refused(
+      "reason",
+      () => site.designer.post("{request}/reject", `{"reason":"No\u0000"}`),
+    )
+    expect site.owner.get(request).text_at("status") == "pending"
+  })
+}
