@@ -52,5 +52,6 @@
 - An account's role never changes. The admin manages accounts, and can't be a project's member.
 - A read that's under way when its token is replaced may still be answered.
 - `/healthz` says that the server is running. It's 200 even while the database is down.
+- A name, a note or a reason with a NUL character gets 400, with its `field`.
 - Limits: names of 200 characters, notes and reasons of 2,000, quantities and minimums of 1,000,000,
   widths of 100,000 cm, warranties of 1,200 months, and planting dates from 1900 to 2999.

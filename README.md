@@ -143,7 +143,7 @@ These hold whichever route writes (src/database.stet). A test sends a write that
   rejection, a withdrawal and a new token, each in a sample of simulated orders. So does a
   planting's deletion meet a new request, each decision, and an approval under the same quota.
   Approvals, rejections, withdrawals, deletions and a new token also race on two real servers.
-- **The limit on a designer's planting date.**
+- **Inputs:** the limit on a designer's planting date, and a NUL in each text field of each route.
 - **Faults and repeats:** crashes and lost replies during an approval, and idempotency keys.
 - **What members are shown:** the owner's list, quotas' counts and requests' statuses and plantings,
   against a plant-by-plant model. Its steps approve, reject and withdraw requests, add and delete

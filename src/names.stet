@@ -1,4 +1,9 @@
+// Text that people write.
+
+// Postgres can't store a NUL.
+pub type Storable = Text where not it.has('\0'), "must not have a NUL character"
+
 // What people call an account, a project, a bed or a species.
-pub type Name = Text
+pub type Name = Storable
   where not it.is_blank() and it.char_count() <= 200,
     "must have 1 to 200 characters, and not be blank"

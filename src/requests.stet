@@ -12,6 +12,7 @@ import server/row_ids { Id }
 import server/verbs { Verbs }
 import ./access { Beds, Contractor, Designer, Identity, Member, Plantings, Requests, SpeciesTable }
 import ./beds { Bed }
+import ./names { Storable }
 import ./plantings { Planting }
 import ./projects
 import ./quotas
@@ -168,7 +169,7 @@ fn show_request(member: Member, edit tx: Tx, id: Int) -> Reviewed {
   review(member, edit tx, find(member, edit tx, id))
 }
 
-type Remark = Text
+type Remark = Storable
   where not it.is_blank() and it.char_count() <= 2000,
     "must have 1 to 2,000 characters, and not be blank"
 
