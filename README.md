@@ -140,9 +140,9 @@ These hold whichever route writes (src/database.stet). A test sends a write that
 
 ### Only tested
 - **Races.** An approval meets another, a raised quota, a correction of its species or its bed, a
-  rejection, a withdrawal and a new token, each in a sample of simulated orders. So does a
-  planting's deletion meet a new request, each decision, and an approval under the same quota.
-  Approvals, rejections, withdrawals, deletions and a new token also race on two real servers.
+  rejection, a withdrawal and a new token, and a planting's deletion meets a new request, each
+  decision and an approval under the same quota, each in a sample of simulated orders. Approvals,
+  rejections, withdrawals, deletions and a new token also race on two real servers.
 - **Inputs:** the limit on a designer's planting date, and a NUL in each text field of each route.
 - **Faults and repeats:** crashes and lost replies during an approval, and idempotency keys.
 - **What members are shown:** the owner's list, quotas' counts and requests' statuses and plantings,
