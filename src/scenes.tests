@@ -15,7 +15,9 @@ pub fn with_server(scene: fn()) {
 }
 
 // Sets the clock to a time such as 2027-01-06T09:00:00Z.
-pub fn set_clock(to: Str) { move_clock((time.parse(to) else panic("a bad time")) - Clock.now()) }
+pub fn set_clock(to: Str) {
+  move_clock((time.parse(to) else panic("a bad time")) - Clock.now())
+}
 
 fn with_token(name: Str, token: Str) -> TestClient {
   as_user(name).with_header("authorization", "Bearer {token}")
