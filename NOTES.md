@@ -1,8 +1,9 @@
 # Notes
 
 ## Open questions about the spec
-- **Should a request dated before 1900 or after 2999 be saved, with `date_too_far`?** It isn't. It
-  gets 400 for its `planted_on`, since it's outside the dates that are stored at all.
+- **Should another contractor's withdrawal of a decided package get 404?** It gets 409
+  `already_decided`, as it does for a lone request, and so does their withdrawal of one of its
+  requests. While the package is pending, both get 404. Only its author is told `in_package`.
 
 ## Rules that must always hold
 1. No replacement is approved for a date outside its planting season.
@@ -18,13 +19,23 @@
 8. No replacement is approved for a date more than five years from the day of its approval.
 9. Deleting a planting never loses a request, breaks a chain of swaps or leaves a quota unmet, even
    when a request on it is made or decided at the same moment.
+10. A package is decided once, and whole. Nobody ever sees part of one approved, even after a crash
+    or a race.
+11. No package leaves a native below its minimum or replaces a plant twice, whatever else is decided
+    at the same moment.
+12. Each of a package's replacements is in season, fits its bed, is within five years and keeps my
+    cover.
 
 ## Rules that the owner has settled
 - A quota counts the approved design, whatever its dates, and can't be set above the count. So a
   designer enters the plantings first, and then the quotas.
 - A replacement may be dated in the past, or before the plants that it replaces. Its season is judged
   by that date. Cover starts at entry or approval, even if the planting date is later.
+- A request dated outside 1900 to 2999 gets 400 for its `planted_on`, and isn't saved.
 - Swaps are one for one, in the same bed.
+- A package's quotas are judged on today's count, less all that it takes, plus all that it adds. Every
+  swap counts as asked, even one with an obstacle. A pending package reserves nothing, and its gains
+  help no other request or package.
 - A correction of a species or a bed shows everywhere, the owner's history included, and undoes no
   approval. A renamed species keeps its quota, and a new spread may leave approved plants too wide.
 - Names that only look alike, such as "Red oak" with two spaces, are separate species.
@@ -40,6 +51,10 @@
   Plants whose warranty has ended still count.
 - A request may replace part of a planting, and has to name another species. It's saved even if it
   has obstacles, and a blocked approval leaves it pending.
+- A package's `note` isn't copied to its requests, and a swap can't have its own.
+- A package can only take plants that are there already, and not those that it adds. A quota's `after`
+  may be negative, if the package takes more than there are.
+- `?species_id=` also lists plantings that have no plants left, and nothing for an unknown species.
 - Season and spacing are checked when a replacement is approved. They don't limit a designer's own
   plantings.
 - An approval's day is that of its `decided_at`, which is taken once it has its project's lock.
@@ -54,4 +69,5 @@
 - `/healthz` says that the server is running. It's 200 even while the database is down.
 - A name, a note or a reason with a NUL character gets 400, with its `field`.
 - Limits: names of 200 characters, notes and reasons of 2,000, quantities and minimums of 1,000,000,
-  widths of 100,000 cm, warranties of 1,200 months, and planting dates from 1900 to 2999.
+  widths of 100,000 cm, warranties of 1,200 months, planting dates from 1900 to 2999, and packages of
+  200 swaps.
