@@ -56,7 +56,8 @@ Send a token as `Authorization: Bearer …`. A project's members can read all of
 | `POST /accounts/:id/token` | admin | Shows a new token once, and ends the last one |
 | `GET /projects` | anyone signed in | Lists their own |
 | `POST /projects` | designer | `name`, `warranty_months` |
-| `GET …`, `…/members`, `…/species`, `…/beds`, `…/quotas`, `…/plantings`, `…/plantings/:id` | member | |
+| `GET …`, `…/members`, `…/species`, `…/beds`, `…/quotas` | member | |
+| `GET …/plantings`, `…/plantings/:id` | member | `?species_id=` |
 | `PUT`, `DELETE …/members/:account_id` | designer | |
 | `POST …/species`, `PUT …/species/:id` | designer | `name`, `season_start` and `season_end` (MM-DD), `spread_cm` |
 | `POST …/beds`, `PUT …/beds/:id` | designer | `name`, `spacing_cm` |

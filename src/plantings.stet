@@ -37,8 +37,17 @@ pub data Planting is Json, Row {
   original_id: Int?,
 }
 
-fn list_plantings(member: Member, edit tx: Tx, paging: owned.Wanted<100>) -> Page<Planting> {
-  tx.page<Planting>(member.plantings(), "id", paging.page())
+data Filter is http.Query { species_id: Int? = none }
+
+fn list_plantings(
+  member: Member,
+  edit tx: Tx,
+  filter: Filter,
+  paging: owned.Wanted<100>,
+) -> Page<Planting> {
+  var rows = member.plantings()
+  if filter.species_id is some(species_id) { rows = rows.where("species_id = {species_id}") }
+  tx.page<Planting>(rows, "id", paging.page())
 }
 
 fn show_planting(member: Member, edit tx: Tx, id: Int) -> Planting {

@@ -33,6 +33,25 @@ test "a planting needs its own project's bed and species, some plants, and a lik
   })
 }
 
+test "a member finds the plantings of one species" {
+  with_server(() => {
+    (garden, park) = (new_garden("garden"), new_garden("park"))
+    site = garden.site
+    more = site.plant(site.add_bed("Pond"), garden.aster, 3)
+    sedges = site.approve(site.ask(more, garden.sedge, 3)).int_at("replacement_id")
+
+    expect plantings_of(garden, garden.aster) == [garden.asters, more]
+    expect plantings_of(garden, garden.sedge) == [sedges]
+    expect plantings_of(garden, park.aster) == []
+    expect site.contractor.get("{site.path}/plantings?species_id=aster").status() == 400
+  })
+}
+
+fn plantings_of(garden: Garden, species: Int) -> List<Int> {
+  listed = garden.site.contractor.get("{garden.site.path}/plantings?species_id={species}")
+  List.filled_by(listed.int_at("items.size"), i => listed.int_at("items.{i}.id"))
+}
+
 test "a mistaken planting can go once its requests have ended, and they stay as they were" {
   with_server(() => {
     garden = new_garden()
