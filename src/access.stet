@@ -263,7 +263,7 @@ Requests is tables.OfAuthor {
   name = "request"
   tenant_column = "project_id"
   author_column = "requested_by"
-  fixed = ["planting_id", "species_id", "quantity", "planted_on"]
+  fixed = ["planting_id", "species_id", "quantity", "planted_on", "package_id"]
 }
 
 pub Requests is row_ids.Table {
@@ -278,3 +278,23 @@ pub fn Contractor.own_requests(self) -> sql.Writable<Requests> {
 }
 
 pub fn Designer.requests(self) -> tables.ByAnyone<Requests> { Requests.by_anyone(@member.project) }
+
+pub type Packages {}
+
+Packages is tables.OfAuthor {
+  name = "package"
+  tenant_column = "project_id"
+  author_column = "requested_by"
+  fixed = ["note"]
+}
+
+pub Packages is row_ids.Table {
+  Key = Int
+  fn column() -> row_ids.Column { Packages.whole().ids_in("id") }
+}
+
+pub fn Member.packages(self) -> sql.Rows<Packages> { Packages.readable(@project) }
+
+pub fn Contractor.own_packages(self) -> sql.Writable<Packages> {
+  Packages.mine(@member.project, @author)
+}

@@ -257,5 +257,45 @@ pub Migrations is db.Schema {
       "let_requests_outlast_plantings",
       "alter table request drop constraint request_project_id_planting_id_fkey",
     ).ignorable(),
+    db.step(
+      "create_package",
+      """
+        create table package (
+          id bigserial primary key,
+          project_id text not null references project,
+          note text,
+          requested_by text not null,
+          requested_at timestamptz not null default now(),
+          status text not null default 'pending'
+            check (status in ('pending', 'approved', 'rejected', 'withdrawn')),
+          decided_by text check ((decided_by is null) = (status = 'pending')),
+          decided_at timestamptz check ((decided_at is null) = (status = 'pending')),
+          rejection_reason text check ((rejection_reason is not null) = (status = 'rejected')),
+          unique (project_id, id));
+        create index package_by_status on package (project_id, status, id)
+        """,
+    ).ignorable(),
+    db.step(
+      "add_package_to_request",
+      """
+        alter table request
+          add package_id bigint,
+          add foreign key (project_id, package_id) references package (project_id, id);
+        create index request_by_package on request (project_id, package_id, id)
+        """,
+    ),
+    db_rules.on_update("package_is_decided_once", "package", "old.status = 'pending'").ignorable(),
+
+    // This also stops an older build, which would decide a package's request alone.
+    db_rules.always(
+      "package_is_decided_whole",
+      "request",
+      """
+        package_id is null or exists (select 1 from package
+          where project_id = request.project_id and id = request.package_id
+            and (status, decided_by, decided_at, rejection_reason) is not distinct from
+              (request.status, request.decided_by, request.decided_at, request.rejection_reason))
+        """,
+    ),
   ]
 }

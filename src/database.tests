@@ -1,7 +1,7 @@
 import sql
 import server/scenarios
 import server/test_db
-import ./scenes { Garden, new_garden, set_clock, species_body, with_server }
+import ./scenes { Garden, new_garden, set_clock, species_body, turn, with_server }
 
 with scenarios
 
@@ -204,4 +204,44 @@ test "the database keeps a chain of swaps as it was saved" {
       "update warranty set ends_on = ends_on + 1 where planting_id = {sedges}",
     )
   })
+}
+
+test "the database takes a package's decision once, and only with all of its requests" {
+  with_server(() => {
+    garden = new_garden()
+    _ = garden.site.ask_together(List.filled(2, turn(4, garden.asters, garden.sedge)))
+    expect_approval_refused("package_is_decided_whole", Saved { planted_on: "2027-04-15" })
+    expect_refused(
+      "package_is_decided_whole",
+      "update package set status = 'withdrawn', decided_by = 'bo', decided_at = now()",
+    )
+
+    for (last_id, by, delay, reason) in [
+      (1, "bo", 0s, "No"),
+      (2, "cy", 0s, "No"),
+      (2, "bo", 1s, "No"),
+      (2, "bo", 0s, "Never"),
+    ] {
+      expect save_rejection(last_id, by, delay, reason) fails e
+        and e.operator_message().contains("package_is_decided_whole")
+    }
+
+    expect save_rejection(2, "bo", 0s, "No") succeeds
+    expect_refused("package_is_decided_once", "update package set note = 'Changed'")
+  })
+}
+
+// Bo rejects the package now, and says "No". The arguments are what's saved in its requests.
+fn save_rejection(last_id: Int, by: Str, delay: Duration, reason: Str) {
+  with db.Pool = db.new_pool(), db.Db = test_db.of_scene() {
+    db.transaction(tx => tx.execute("""
+      with decided as (
+        update package
+        set status = 'rejected', decided_by = 'bo', decided_at = now(), rejection_reason = 'No'
+      )
+      update request set status = 'rejected', decided_by = {by}, decided_at = now() + {delay},
+        rejection_reason = {reason}
+      where id <= {last_id}
+      """))
+  }
 }

@@ -16,6 +16,7 @@ import ./accounts
 import ./approvals
 import ./beds
 import ./database
+import ./packages
 import ./plantings
 import ./projects
 import ./quotas
@@ -32,6 +33,7 @@ fn add_routes(edit router: http.Router<Identity>) {
   plantings.add_routes(edit router)
   quotas.add_routes(edit router)
   requests.add_routes(edit router)
+  packages.add_routes(edit router)
   approvals.add_routes(edit router)
   router.health("/healthz", () => true)
 }

@@ -2,7 +2,7 @@
 import server/access_test { Customer }
 import server/request_search
 import server/scenarios
-import ./scenes { new_garden, with_server }
+import ./scenes { new_garden, turn, with_server }
 
 with scenarios
 
@@ -12,12 +12,13 @@ fn set_up_project(name: Str) -> Customer {
   site = garden.site
   spare = site.add_member("{name} spare", "designer")
   fern = site.add_species("{name} fern")
-  _ = site.plant(site.add_bed("{name} pond"), fern, 2)
+  ferns = site.plant(site.add_bed("{name} pond"), fern, 2)
   _ = site.set_quota(garden.aster, 6)
   _ = site.approve(site.ask(garden.asters, garden.sedge, 2))
   _ = site.designer.post("{site.ask(garden.asters, fern, 1)}/reject", `{"reason":"No"}`)
   _ = site.contractor.post("{site.ask(garden.asters, fern, 1)}/withdraw", "")
   for _ in 0..2 { _ = site.ask(garden.asters, fern, 2) }
+  _ = site.ask_together([turn(1, garden.asters, fern), turn(1, ferns, garden.aster)])
 
   Customer {
     people: [site.designer, site.contractor, site.owner],
@@ -27,7 +28,7 @@ fn set_up_project(name: Str) -> Customer {
       (site.owner, "POST PUT DELETE /projects/*"),
       (
         site.contractor,
-        "POST PUT DELETE /projects/* except /projects/:project/requests /projects/:project/requests/:id/withdraw",
+        "POST PUT DELETE /projects/* except /projects/:project/requests /projects/:project/requests/:id/withdraw /projects/:project/packages",
       ),
     ],
     leavers: [

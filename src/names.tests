@@ -2,7 +2,8 @@
 import json
 import server/scenarios { Reply, TestClient, checkpoint, served_routes }
 import ./scenes {
-  Garden, admin, new_garden, planting_body, request_body, species_body, with_server,
+  Garden, admin, new_garden, package_body, planting_body, request_body, species_body, turn,
+  with_server,
 }
 
 with scenarios
@@ -43,6 +44,7 @@ fn samples(garden: Garden) -> List<Sample> {
   (designer, contractor) = (garden.site.designer, garden.site.contractor)
   bed = `{"name":"Pond","spacing_cm":60}`
   noted = request_body(garden.asters, garden.sedge, 4).replace("}", `,"note":"Sold out"}`)
+  package = package_body([turn(4, garden.asters, garden.sedge)])
   [
     (admin(), "POST /accounts", `{"name":"Bo","role":"owner"}`),
     (designer, "POST /projects", `{"name":"Park","warranty_months":12}`),
@@ -54,6 +56,7 @@ fn samples(garden: Garden) -> List<Sample> {
     (designer, "PUT /projects/:project/quotas/:species_id", `{"minimum":1}`),
     (contractor, "POST /projects/:project/requests", noted),
     (designer, "POST /projects/:project/requests/:id/reject", `{"reason":"Too dull"}`),
+    (contractor, "POST /projects/:project/packages", package),
   ].map(((client, route, body)) => Sample { client, route, body })
 }
 

@@ -47,19 +47,31 @@ pub data Request is Json, Row {
   decided_at: Moment?,
   rejection_reason: Text?,
   replacement_id: Int?,  // the planting that its approval made
+  package_id: Int?,      // if it's decided with others, and never alone
 }
 
 pub fn find(member: Member, edit tx: Tx, id: Int) -> Request {
   error.found(tx.find<Request>(member.requests(), id))
 }
 
+// Finds a request that can be decided by itself.
 pub fn find_pending(member: Member, edit tx: Tx, id: Int) -> Request {
   request = find(member, edit tx, id)
-  if request.status != :pending {
-    fail error.conflict("that request is already {request.status}", code: "already_decided")
-  }
-
+  request.check_is_lone()
+  request.check_is_pending()
   request
+}
+
+fn Request.check_is_lone(self) {
+  if @package_id is some(package_id) {
+    fail error.conflict("that request is decided with package {package_id}", code: "in_package")
+  }
+}
+
+fn Request.check_is_pending(self) {
+  if @status != :pending {
+    fail error.conflict("that request is already {@status}", code: "already_decided")
+  }
 }
 
 // ## What stands in a request's way
@@ -152,7 +164,7 @@ fn review(member: Member, edit tx: Tx, request: Request) -> Reviewed {
 
 // ## Routes
 
-data Filter is http.Query { status: Status? = none }
+pub data Filter is http.Query { status: Status? = none }
 
 fn list_requests(
   member: Member,
@@ -169,11 +181,11 @@ fn show_request(member: Member, edit tx: Tx, id: Int) -> Reviewed {
   review(member, edit tx, find(member, edit tx, id))
 }
 
-type Remark = Storable
+pub type Remark = Storable
   where not it.is_blank() and it.char_count() <= 2000,
     "must have 1 to 2,000 characters, and not be blank"
 
-data NewRequest is Json {
+pub data NewRequest is Json {
   planting_id: Int,
   species_id: Int,
   quantity: Quantity,
@@ -181,8 +193,13 @@ data NewRequest is Json {
   note: Remark? = none,
 }
 
-// It's saved even if it has obstacles, since the designer may change what stands in its way.
 fn add_request(contractor: Contractor, edit tx: Tx, new: NewRequest) -> Created<Reviewed> {
+  request = save(contractor, edit tx, new, package_id: none)
+  Created(review(contractor.member, edit tx, request))
+}
+
+// It's saved even if it has obstacles, since the designer may change what stands in its way.
+pub fn save(contractor: Contractor, edit tx: Tx, new: NewRequest, package_id: Int?) -> Request {
   member = contractor.member
   planting = tx.find<Planting>(member.plantings(), new.planting_id)
     else fail error.not_found("there's no such planting")
@@ -192,12 +209,13 @@ fn add_request(contractor: Contractor, edit tx: Tx, new: NewRequest) -> Created<
     fail error.bad_request("the replacement has to be another species", code: "same_species")
   }
 
-  request = row.required(tx.execute_one<Request>("""
-    insert into {contractor.own_requests()} (planting_id, species_id, quantity, planted_on, note)
-    values ({new.planting_id}, {new.species_id}, {new.quantity}, {new.planted_on}, {new.note})
+  row.required(tx.execute_one<Request>("""
+    insert into {contractor.own_requests()}
+      (planting_id, species_id, quantity, planted_on, note, package_id)
+    values ({new.planting_id}, {new.species_id}, {new.quantity}, {new.planted_on}, {new.note},
+      {package_id})
     returning *
     """))
-  Created(review(member, edit tx, request))
 }
 
 data Rejection is Json { reason: Remark }
@@ -215,7 +233,9 @@ fn reject(designer: Designer, edit tx: Tx, id: Int, rejection: Rejection) -> Req
 
 // Another contractor's request gets 404.
 fn withdraw(contractor: Contractor, edit tx: Tx, id: Int) -> Request {
-  _ = find_pending(contractor.member, edit tx, id)
+  request = find(contractor.member, edit tx, id)
+  if request.requested_by == contractor.member.account_id { request.check_is_lone() }
+  request.check_is_pending()
   tx.must_change("""
     update {contractor.own_requests()}
     set status = 'withdrawn', decided_by = {contractor.member.account_id}, decided_at = now()

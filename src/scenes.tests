@@ -151,3 +151,61 @@ pub fn Site.end(self, request: Str, ending: Ending) -> Reply {
     :withdrawn => @contractor.post("{request}/withdraw", "")
   }
 }
+
+// ## Packages
+
+pub data Wanted is json.Json { planting_id: Int, species_id: Int, quantity: Int, planted_on: Text }
+
+pub fn turn(quantity: Int, planting: Int, species: Int, date: Str = "2027-04-15") -> Wanted {
+  Wanted { planting_id: planting, species_id: species, quantity, planted_on: date }
+}
+
+pub fn package_body(swaps: [Wanted], note: Str = "Sold out") -> Text {
+  json.object().put("note", note).put("swaps", swaps).finish()
+}
+
+pub fn Site.send(self, swaps: [Wanted]) -> Reply {
+  @contractor.post("{@path}/packages", package_body(swaps))
+}
+
+// Returns the new package's path.
+pub fn Site.ask_together(self, swaps: [Wanted]) -> Text {
+  "{@path}/packages/{@send(swaps).int_at("id")}"
+}
+
+// The paths of a package's requests.
+pub fn Site.requests_in(self, package: Str) -> List<Text> {
+  shown = @owner.get(package)
+  List.filled_by(shown.int_at("requests.size"), i => {
+    "{@path}/requests/{shown.int_at("requests.{i}.id")}"
+  })
+}
+
+// A site on 2027-01-06, with ten asters in Sun and ten ferns in Shade, and a quota of ten for each.
+pub data Natives {
+  site: Site,
+  sun: Int,
+  aster: Int,
+  fern: Int,
+  sedge: Int,
+  asters: Int,
+  ferns: Int,
+}
+
+pub fn new_natives() -> Natives {
+  set_clock("2027-01-06T09:00:00Z")
+  site = new_site()
+  (sun, shade) = (site.add_bed("Sun"), site.add_bed("Shade"))
+  [aster, fern, sedge] =
+    ["Aster", "Fern", "Sedge"].map(name => site.add_all_year(name)) else panic("there are three")
+  (asters, ferns) = (site.plant(sun, aster, 10), site.plant(shade, fern, 10))
+  for native in [aster, fern] { expect site.set_quota(native, 10).status() == 200 }
+  Natives { site, sun, aster, fern, sedge, asters, ferns }
+}
+
+pub fn Site.add_all_year(self, name: Str, spread_cm: Int = 40) -> Int {
+  @designer.post("{@path}/species", species_body(name, spread_cm, "01-01", "12-31")).int_at("id")
+}
+
+// The asters and the ferns trade beds.
+pub fn Natives.trade(self) -> List<Wanted> { [turn(10, @asters, @fern), turn(10, @ferns, @aster)] }

@@ -1,0 +1,104 @@
+// A contractor sends several swaps as a package. Each becomes a request, and they're all decided
+// together. Like a request, a package is pending until then, and after that it never changes.
+import error
+import format
+import json { Json }
+import sql { Row }
+import server/db { Page, Tx }
+import server/http { Created }
+import server/owned
+import server/row
+import server/row_ids { Id }
+import server/verbs { Verbs }
+import ./access { Contractor, Identity, Member, Packages }
+import ./requests { Filter, NewRequest, Remark, Request, Status }
+import ./units { PlantingDate, Quantity }
+
+pub fn add_routes(edit router: http.Router<Identity>) {
+  router.query("GET /projects/:project/packages", list_packages)
+  router.change("POST /projects/:project/packages", add_package)
+  router.query("GET /projects/:project/packages/:id", show_package)
+}
+
+pub data Package is Json, Row {
+  id: Id<Packages>,
+  note: Text?,
+  requested_by: Text,
+  requested_at: Moment,
+  status: Status,
+  decided_by: Text?,
+  decided_at: Moment?,
+  rejection_reason: Text?,
+}
+
+fn find(member: Member, edit tx: Tx, id: Int) -> Package {
+  error.found(tx.find<Package>(member.packages(), id))
+}
+
+// ## Showing one
+
+// The bed and the replaced species are the planting's, so they're gone once that's deleted.
+data Names is Json, Row { bed: Text?, species: Text, replaced_species: Text? }
+
+data Named is Row { request: Request, names: Names }
+
+// Beds and species are never deleted, so a repeated reply may always show their names.
+data ShownRequest is Json { request: format.Flat<Request>, names: format.Flat<Names> }
+ShownRequest is row_ids.Searchable { skip names }
+
+pub data ShownPackage is Json { package: format.Flat<Package>, requests: List<ShownRequest> }
+
+pub fn show_package(member: Member, edit tx: Tx, id: Int) -> ShownPackage {
+  package = find(member, edit tx, id)
+  named = tx.all<Named>("""
+    select request.*, bed.name as bed, species.name as species,
+      replaced_species.name as replaced_species
+    from {member.requests()}
+    join {member.species()} on species.id = request.species_id
+    left join {member.plantings()} on planting.id = request.planting_id
+    left join {member.beds()} on bed.id = planting.bed_id
+    left join {member.species()} replaced_species on replaced_species.id = planting.species_id
+    where request.package_id = {id} order by request.id
+    """)
+  ShownPackage {
+    package: format.Flat(package),
+    requests: named.map(one => {
+      ShownRequest { request: format.Flat(one.request), names: format.Flat(one.names) }
+    }),
+  }
+}
+
+fn list_packages(
+  member: Member,
+  edit tx: Tx,
+  filter: Filter,
+  paging: owned.Wanted<100>,
+) -> Page<Package> {
+  var rows = member.packages()
+  if filter.status is some(status) { rows = rows.where("status = {status}") }
+  tx.page<Package>(rows, "id", paging.page())
+}
+
+// ## Sending one
+
+data NewSwap { planting_id: Int, species_id: Int, quantity: Quantity, planted_on: PlantingDate }
+type NewSwaps = List<NewSwap> where 1 <= it.size <= 200, "must have 1 to 200 swaps"
+data NewPackage is Json { note: Remark? = none, swaps: NewSwaps }
+
+// The requests are saved in turn, so their ids keep the order in which they were sent.
+fn add_package(contractor: Contractor, edit tx: Tx, new: NewPackage) -> Created<ShownPackage> {
+  id = row.required(
+    tx.execute_one<Int>(
+      "insert into {contractor.own_packages()} (note) values ({new.note}) returning id"
+    )
+  )
+  for index, swap in new.swaps {
+    NewSwap { planting_id, species_id, quantity, planted_on } = swap
+    request = NewRequest { planting_id, species_id, quantity, planted_on }
+    _ = requests.save(contractor, edit tx, request, package_id: id) catch error.Error(refusal) {
+      fail if refusal.status < 500 { error.with_field(refusal, "swaps[{index}]") } else { refusal }
+    }
+  }
+
+  Created(show_package(contractor.member, edit tx, id))
+}

@@ -1,0 +1,94 @@
+import json
+import server/scenarios { Reply }
+import ./scenes { Ending, new_garden, new_natives, package_body, turn, with_server }
+
+with scenarios
+
+fn has(reply: Reply, field: Str) -> Bool { reply.body.contains("\"{field}\":") }
+
+test "a contractor sends a package, and each swap becomes one of its requests" {
+  with_server(() => {
+    natives = new_natives()
+    (site, path) = (natives.site, "{natives.site.path}/packages")
+    for other in [site.designer, site.owner] {
+      expect other.post(path, package_body(natives.trade())).status() == 403
+    }
+
+    lone = site.ask(natives.asters, natives.sedge, 1)
+    sent = site.send(natives.trade())
+    expect sent.status() == 201 and sent.text_at("status") == "pending"
+    expect sent.text_at("note") == "Sold out" and not has(sent, "decided_at")
+    expect sent.text_at("requested_by") == site.owner.get(lone).text_at("requested_by")
+    names = [0, 1].map(i => {
+      ["bed", "species", "replaced_species"].map(name => sent.text_at("requests.{i}.{name}"))
+    })
+
+    expect names == [["Sun", "Fern", "Aster"], ["Shade", "Aster", "Fern"]]
+    expect site.owner.get("{path}/{sent.int_at("id")}").body == sent.body
+
+    listed = site.owner.get("{site.path}/requests")
+    expect listed.int_at("items.size") == 3 and not has(site.owner.get(lone), "package_id")
+    for i in [1, 2] {
+      expect listed.int_at("items.{i}.package_id") == sent.int_at("id")
+    }
+  })
+}
+
+test "packages are listed by status and in pages, without their requests" {
+  with_server(() => {
+    natives = new_natives()
+    (site, path) = (natives.site, "{natives.site.path}/packages")
+    for _ in 0..101 {
+      _ = site.ask_together([turn(1, natives.asters, natives.sedge)])
+    }
+
+    first = site.owner.get("{path}?status=pending")
+    expect first.int_at("items.size") == 100
+    expect not has(first, "requests") and not has(first, "quotas")
+    expect site.owner.get("{path}?after={first.text_at("next")}").int_at("items.size") == 1
+    expect site.owner.get("{path}?status=approved").int_at("items.size") == 0
+  })
+}
+
+test "a swap that would be refused alone refuses its package, and nothing is saved" {
+  with_server(() => {
+    (natives, park) = (new_natives(), new_garden("park"))
+    (site, good) = (natives.site, turn(1, natives.asters, natives.sedge))
+    same = site.send([good, turn(1, natives.asters, natives.aster)])
+    expect same.status() == 400 and same.text_at("code") == "same_species"
+    expect same.text_at("field") == "swaps[1]"
+
+    for (status, field, bad) in [
+      (404, "swaps[1]", turn(1, park.asters, natives.sedge)),
+      (404, "swaps[1]", turn(1, natives.asters, park.sedge)),
+      (400, "swaps[1].quantity", turn(0, natives.asters, natives.sedge)),
+      (400, "swaps[1].planted_on", turn(1, natives.asters, natives.sedge, "3000-01-01")),
+    ] {
+      refusal = site.send([good, bad])
+      alone = site.contractor.post("{site.path}/requests", json.encode(bad))
+      expect refusal.status() == status and refusal.text_at("field") == field
+      expect alone.status() == status and has(refusal, "code") == has(alone, "code")
+    }
+
+    for size in [0, 201] { expect site.send(List.filled(size, good)).status() == 400 }
+    for list in ["packages", "requests"] {
+      expect site.owner.get("{site.path}/{list}").int_at("items.size") == 0
+    }
+  })
+}
+
+test "a package's request can't be decided alone, and holds its planting" {
+  with_server(() => {
+    natives = new_natives()
+    site = natives.site
+    request = site.requests_in(site.ask_together(natives.trade()))[0]
+    for refusal in [site.approve(request)] + Ending.all.map(ending => site.end(request, ending)) {
+      expect refusal.status() == 409 and refusal.text_at("code") == "in_package"
+    }
+
+    expect site.owner.post("{request}/approve", "").status() == 403
+    expect site.add_member("bo", "contractor").client.post("{request}/withdraw", "").status() == 404
+    expect site.designer.delete("{site.path}/plantings/{natives.asters}").text_at("code")
+      == "in_use"
+  })
+}
