@@ -298,3 +298,5 @@ pub fn Member.packages(self) -> sql.Rows<Packages> { Packages.readable(@project)
 pub fn Contractor.own_packages(self) -> sql.Writable<Packages> {
   Packages.mine(@member.project, @author)
 }
+
+pub fn Designer.packages(self) -> tables.ByAnyone<Packages> { Packages.by_anyone(@member.project) }

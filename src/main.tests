@@ -2,7 +2,7 @@
 import server/access_test { Customer }
 import server/request_search
 import server/scenarios
-import ./scenes { new_garden, turn, with_server }
+import ./scenes { Ending, new_garden, turn, with_server }
 
 with scenarios
 
@@ -18,7 +18,9 @@ fn set_up_project(name: Str) -> Customer {
   _ = site.designer.post("{site.ask(garden.asters, fern, 1)}/reject", `{"reason":"No"}`)
   _ = site.contractor.post("{site.ask(garden.asters, fern, 1)}/withdraw", "")
   for _ in 0..2 { _ = site.ask(garden.asters, fern, 2) }
-  _ = site.ask_together([turn(1, garden.asters, fern), turn(1, ferns, garden.aster)])
+  trade = [turn(1, garden.asters, fern), turn(1, ferns, garden.aster)]
+  for ending in Ending.all { _ = site.end(site.ask_together(trade), ending) }
+  _ = site.ask_together(trade)
 
   Customer {
     people: [site.designer, site.contractor, site.owner],
@@ -28,7 +30,7 @@ fn set_up_project(name: Str) -> Customer {
       (site.owner, "POST PUT DELETE /projects/*"),
       (
         site.contractor,
-        "POST PUT DELETE /projects/* except /projects/:project/requests /projects/:project/requests/:id/withdraw /projects/:project/packages",
+        "POST PUT DELETE /projects/* except /projects/:project/requests /projects/:project/requests/:id/withdraw /projects/:project/packages /projects/:project/packages/:id/withdraw",
       ),
     ],
     leavers: [

@@ -57,6 +57,7 @@ fn samples(garden: Garden) -> List<Sample> {
     (contractor, "POST /projects/:project/requests", noted),
     (designer, "POST /projects/:project/requests/:id/reject", `{"reason":"Too dull"}`),
     (contractor, "POST /projects/:project/packages", package),
+    (designer, "POST /projects/:project/packages/:id/reject", `{"reason":"Too dull"}`),
   ].map(((client, route, body)) => Sample { client, route, body })
 }
 
@@ -65,6 +66,7 @@ const routes_with_no_body: List<Text> = [
   "PUT /projects/:project/members/:account_id",
   "POST /projects/:project/requests/:id/approve",
   "POST /projects/:project/requests/:id/withdraw",
+  "POST /projects/:project/packages/:id/withdraw",
 ]
 
 // It's sent to the first row of each table.

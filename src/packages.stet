@@ -10,14 +10,16 @@ import server/owned
 import server/row
 import server/row_ids { Id }
 import server/verbs { Verbs }
-import ./access { Contractor, Identity, Member, Packages }
-import ./requests { Filter, NewRequest, Remark, Request, Status }
+import ./access { Contractor, Designer, Identity, Member, Packages }
+import ./requests { Filter, NewRequest, Rejection, Remark, Request, Status }
 import ./units { PlantingDate, Quantity }
 
 pub fn add_routes(edit router: http.Router<Identity>) {
   router.query("GET /projects/:project/packages", list_packages)
   router.change("POST /projects/:project/packages", add_package)
   router.query("GET /projects/:project/packages/:id", show_package)
+  router.change("POST /projects/:project/packages/:id/reject", reject)
+  router.change("POST /projects/:project/packages/:id/withdraw", withdraw)
 }
 
 pub data Package is Json, Row {
@@ -33,6 +35,15 @@ pub data Package is Json, Row {
 
 fn find(member: Member, edit tx: Tx, id: Int) -> Package {
   error.found(tx.find<Package>(member.packages(), id))
+}
+
+pub fn find_pending(member: Member, edit tx: Tx, id: Int) -> Package {
+  package = find(member, edit tx, id)
+  if package.status != :pending {
+    fail error.conflict("that package is already {package.status}", code: "already_decided")
+  }
+
+  package
 }
 
 // ## Showing one
@@ -101,4 +112,41 @@ fn add_package(contractor: Contractor, edit tx: Tx, new: NewPackage) -> Created<
   }
 
   Created(show_package(contractor.member, edit tx, id))
+}
+
+// ## Ending one
+
+fn reject(designer: Designer, edit tx: Tx, id: Int, rejection: Rejection) -> ShownPackage {
+  _ = find_pending(designer.member, edit tx, id)
+  now = Clock.now()
+  tx.must_change("""
+    update {designer.packages()}
+    set status = 'rejected', rejection_reason = {rejection.reason},
+      decided_by = {designer.member.account_id}, decided_at = {now}
+    where id = {id}
+    """)
+  tx.must_change("""
+    update {designer.requests()}
+    set status = 'rejected', rejection_reason = {rejection.reason},
+      decided_by = {designer.member.account_id}, decided_at = {now}
+    where package_id = {id}
+    """)
+  show_package(designer.member, edit tx, id)
+}
+
+// Another contractor's package gets 404.
+fn withdraw(contractor: Contractor, edit tx: Tx, id: Int) -> ShownPackage {
+  _ = find_pending(contractor.member, edit tx, id)
+  now = Clock.now()
+  tx.must_change("""
+    update {contractor.own_packages()}
+    set status = 'withdrawn', decided_by = {contractor.member.account_id}, decided_at = {now}
+    where id = {id}
+    """)
+  tx.must_change("""
+    update {contractor.own_requests()}
+    set status = 'withdrawn', decided_by = {contractor.member.account_id}, decided_at = {now}
+    where package_id = {id}
+    """)
+  show_package(contractor.member, edit tx, id)
 }

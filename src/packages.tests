@@ -92,3 +92,67 @@ test "a package's request can't be decided alone, and holds its planting" {
       == "in_use"
   })
 }
+
+test "a designer rejects a package, and it keeps its requests once their plantings have gone" {
+  with_server(() => {
+    (natives, park) = (new_natives(), new_garden("park"))
+    (site, reason) = (natives.site, `{"reason":"Too dull"}`)
+    package = site.ask_together(natives.trade())
+    natives.lift_quotas()
+    expect park.site.designer.get(package).status() == 404
+    expect site.contractor.post("{package}/reject", reason).status() == 403
+    expect site.designer.post("{package}/reject", `{"reason":" "}`).status() == 400
+
+    rejected = site.designer.post("{package}/reject", reason)
+    expect rejected.status() == 200 and rejected.body == site.owner.get(package).body
+    expect rejected.text_at("rejection_reason") == "Too dull"
+    site.expect_whole(package, "rejected")
+
+    expect site.designer.delete("{site.path}/plantings/{natives.asters}").status() == 204
+    shown = site.owner.get(package)
+    expect shown.int_at("requests.size") == 2 and shown.text_at("requests.1.bed") == "Shade"
+    expect shown.text_at("requests.0.species") == "Fern"
+    for name in ["bed", "replaced_species"] {
+      expect not shown.json_at("requests.0").contains(name)
+    }
+  })
+}
+
+test "only its author withdraws a package" {
+  with_server(() => {
+    natives = new_natives()
+    site = natives.site
+    package = site.ask_together(natives.trade())
+    expect site.designer.post("{package}/withdraw", "").status() == 403
+    expect site.add_member("bo", "contractor").client.post("{package}/withdraw", "").status() == 404
+    site.expect_whole(package, "pending")
+
+    withdrawn = site.contractor.post("{package}/withdraw", "")
+    expect withdrawn.status() == 200 and withdrawn.body == site.owner.get(package).body
+    expect withdrawn.text_at("decided_by") == withdrawn.text_at("requested_by")
+    site.expect_whole(package, "withdrawn")
+  })
+}
+
+test "a package ends once, and leaves other requests and packages pending" {
+  with_server(() => {
+    natives = new_natives()
+    site = natives.site
+    lone = site.ask(natives.asters, natives.sedge, 1)
+    (package, other) = (site.ask_together(natives.trade()), site.ask_together(natives.trade()))
+    ending = each(Ending.all)
+    expect site.end(package, ending).status() == 200
+
+    request = site.requests_in(package)[0]
+    expect site.approve(request).text_at("code") == "in_package"
+    for again in Ending.all {
+      expect site.end(package, again).text_at("code") == "already_decided"
+      expect site.end(request, again).text_at("code") == "in_package"
+    }
+
+    site.expect_whole(package, ending.name)
+    site.expect_whole(other, "pending")
+    expect site.owner.get(lone).text_at("status") == "pending"
+    expect site.owner.get("{site.path}/packages?status={ending}").int_at("items.size") == 1
+  })
+}

@@ -218,7 +218,7 @@ pub fn save(contractor: Contractor, edit tx: Tx, new: NewRequest, package_id: In
     """))
 }
 
-data Rejection is Json { reason: Remark }
+pub data Rejection is Json { reason: Remark }
 
 fn reject(designer: Designer, edit tx: Tx, id: Int, rejection: Rejection) -> Request {
   _ = find_pending(designer.member, edit tx, id)

@@ -209,3 +209,25 @@ pub fn Site.add_all_year(self, name: Str, spread_cm: Int = 40) -> Int {
 
 // The asters and the ferns trade beds.
 pub fn Natives.trade(self) -> List<Wanted> { [turn(10, @asters, @fern), turn(10, @ferns, @aster)] }
+
+pub fn Natives.lift_quotas(self) {
+  for native in [@aster, @fern] {
+    expect @site.designer.delete("{@site.path}/quotas/{native}").status() == 204
+  }
+}
+
+// Expects a package to have this status, and each of its requests to share its decision.
+pub fn Site.expect_whole(self, package: Str, status: Str) {
+  shown = json.decode<Decided>(@owner.get(package).body)
+  expect shown.status == status
+  for request in @requests_in(package) {
+    expect json.decode<Decided>(@owner.get(request).body) == shown
+  }
+}
+
+data Decided is json.Json {
+  status: Text,
+  decided_by: Text?,
+  decided_at: Text?,
+  rejection_reason: Text?,
+}
