@@ -11,7 +11,11 @@ import server/row
 import server/row_ids { Id }
 import server/verbs { Verbs }
 import ./access { Contractor, Designer, Identity, Member, Packages }
-import ./requests { Filter, NewRequest, Rejection, Remark, Request, Status }
+import ./package_rules { Facts, Part }
+import ./projects
+import ./quotas
+import ./requests { Explained, Filter, NewRequest, Rejection, Remark, Request, Status }
+import ./swaps { NativeCount }
 import ./units { PlantingDate, Quantity }
 
 pub fn add_routes(edit router: http.Router<Identity>) {
@@ -46,6 +50,29 @@ pub fn find_pending(member: Member, edit tx: Tx, id: Int) -> Package {
   package
 }
 
+// Gathers what the rules need to know of a pending package, as it is now. It takes three
+// statements, and counts each native once, however many swaps there are.
+pub fn gather_facts(member: Member, edit tx: Tx, id: Int) -> Facts {
+  parts = tx.all<Part>("""
+    select request.*, species.season_start, species.season_end, species.spread_cm, bed.spacing_cm,
+      planting.species_id as replaced_species_id, planting.remaining,
+      warranty.ends_on as covered_through
+    from {member.requests()}
+    join {member.species()} on species.id = request.species_id
+    join {member.plantings()} on planting.id = request.planting_id
+    join {member.beds()} on bed.id = planting.bed_id
+    join {member.warranties()} on warranty.planting_id = planting.id
+    where request.package_id = {id} order by request.id
+    """)
+  touched = parts.flat_map(part => [part.replaced_species_id, part.request.species_id])
+  natives = Map.of(quotas.find_each(member, edit tx, touched), quota => {
+    (quota.species_id, NativeCount { plants: quota.plants, minimum: quota.minimum })
+  })
+
+  warranty_months = projects.show_project(member, edit tx).warranty_months
+  Facts { parts, natives, warranty_months, now: Clock.now() }
+}
+
 // ## Showing one
 
 // The bed and the replaced species are the planting's, so they're gone once that's deleted.
@@ -54,14 +81,48 @@ data Names is Json, Row { bed: Text?, species: Text, replaced_species: Text? }
 data Named is Row { request: Request, names: Names }
 
 // Beds and species are never deleted, so a repeated reply may always show their names.
-data ShownRequest is Json { request: format.Flat<Request>, names: format.Flat<Names> }
+data ShownRequest is Json {
+  request: format.Flat<Request>,
+  names: format.Flat<Names>,
+  obstacles: List<Explained>?,
+}
+
 ShownRequest is row_ids.Searchable { skip names }
 
-pub data ShownPackage is Json { package: format.Flat<Package>, requests: List<ShownRequest> }
+data QuotaChange { species_id: Int, minimum: Quantity, before: Size, after: Int }
+
+// Only a pending package has quotas, and requests with obstacles.
+pub data ShownPackage is Json {
+  package: format.Flat<Package>,
+  requests: List<ShownRequest>,
+  quotas: List<QuotaChange>?,
+}
 
 pub fn show_package(member: Member, edit tx: Tx, id: Int) -> ShownPackage {
   package = find(member, edit tx, id)
-  named = tx.all<Named>("""
+  facts = if package.status == :pending { gather_facts(member, edit tx, id) } else { none }
+  ShownPackage {
+    package: format.Flat(package),
+    requests: find_requests(member, edit tx, id).map(named => ShownRequest {
+      request: format.Flat(named.request),
+      names: format.Flat(named.names),
+      obstacles: facts.map(known => requests.explain(known.proposal_for(named.request))),
+    }),
+    quotas: facts.map(quota_changes),
+  }
+}
+
+fn quota_changes(facts: Facts) -> List<QuotaChange> {
+  facts.natives.map((species_id, count) => QuotaChange {
+    species_id,
+    minimum: count.minimum,
+    before: count.plants,
+    after: count.plants - facts.lost(species_id),
+  })
+}
+
+fn find_requests(member: Member, edit tx: Tx, id: Int) -> List<Named> {
+  tx.all<Named>("""
     select request.*, bed.name as bed, species.name as species,
       replaced_species.name as replaced_species
     from {member.requests()}
@@ -71,12 +132,6 @@ pub fn show_package(member: Member, edit tx: Tx, id: Int) -> ShownPackage {
     left join {member.species()} replaced_species on replaced_species.id = planting.species_id
     where request.package_id = {id} order by request.id
     """)
-  ShownPackage {
-    package: format.Flat(package),
-    requests: named.map(one => {
-      ShownRequest { request: format.Flat(one.request), names: format.Flat(one.names) }
-    }),
-  }
 }
 
 fn list_packages(

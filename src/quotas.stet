@@ -34,6 +34,12 @@ pub fn find(member: Member, edit tx: Tx, species_id: Int) -> Quota? {
   tx.one<Quota>("select * from {counted(member)} where species_id = {species_id}")
 }
 
+pub fn find_each(member: Member, edit tx: Tx, species_ids: [Int]) -> List<Quota> {
+  tx.all<Quota>(
+    "select * from {counted(member)} where species_id = any({species_ids}) order by species_id"
+  )
+}
+
 fn list_quotas(member: Member, edit tx: Tx, paging: owned.Wanted<100>) -> Page<Quota> {
   tx.page<Quota>(counted(member), "species_id", paging.page())
 }

@@ -13,6 +13,7 @@ import server/verbs { Verbs }
 import ./access { Beds, Contractor, Designer, Identity, Member, Plantings, Requests, SpeciesTable }
 import ./beds { Bed }
 import ./names { Storable }
+import ./packages
 import ./plantings { Planting }
 import ./projects
 import ./quotas
@@ -76,11 +77,11 @@ fn Request.check_is_pending(self) {
 
 // ## What stands in a request's way
 
-// Gathers what the rules need to know, as it is now. The database keeps each of these rows in place
-// while the request is pending.
+// Gathers what the rules need to know of a lone request, as it is now. The database keeps each of
+// these rows in place while the request is pending.
 pub fn Request.proposal(self, member: Member, edit tx: Tx) -> Proposal {
   claim if succeeds {
-    result.quantity == @quantity and result.planted_on == @planted_on
+    result.quantity == @quantity and result.planted_on == @planted_on and result.package is none
   }
 
   // It's judged by the time at which it's looked at, however long ago it was made.
@@ -153,10 +154,12 @@ pub fn explain(proposal: Proposal) -> List<Explained> {
 data Reviewed is Json { request: format.Flat<Request>, obstacles: List<Explained>? }
 
 fn review(member: Member, edit tx: Tx, request: Request) -> Reviewed {
-  obstacles = if request.status == :pending {
-    explain(request.proposal(member, edit tx))
-  } else {
+  obstacles = if request.status != :pending {
     none
+  } else if request.package_id is some(package_id) {
+    explain(packages.gather_facts(member, edit tx, package_id).proposal_for(request))
+  } else {
+    explain(request.proposal(member, edit tx))
   }
 
   Reviewed { request: format.Flat(request), obstacles }

@@ -231,3 +231,24 @@ data Decided is json.Json {
   decided_at: Text?,
   rejection_reason: Text?,
 }
+
+// The codes of each request's obstacles. A request has to show the same when it's fetched alone.
+pub fn Site.obstacles_in(self, package: Str) -> List<List<Text>> {
+  shown = @owner.get(package)
+  var codes = List<List<Text>>()
+  for i, request in @requests_in(package) {
+    alone = @owner.get(request)
+    expect alone.json_at("obstacles") == shown.json_at("requests.{i}.obstacles")
+    codes.push(obstacles(alone))
+  }
+
+  codes
+}
+
+// The species, the minimum, and the counts before and after, for each of a package's quotas.
+pub fn Site.quotas_in(self, package: Str) -> List<List<Int>> {
+  shown = @owner.get(package)
+  List.filled_by(shown.int_at("quotas.size"), i => {
+    ["species_id", "minimum", "before", "after"].map(field => shown.int_at("quotas.{i}.{field}"))
+  })
+}

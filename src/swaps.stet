@@ -22,27 +22,46 @@ pub data Proposal {
   remaining: Size,
   quota: NativeCount?,
   covered_through: Date,
+
+  package: Totals? = none,  // unless it's a lone request
 }
 
 pub data NativeCount { plants: Size, minimum: Quantity }
+
+// What a whole package does to the planting that gives way, and to that planting's species.
+pub data Totals {
+  taken: Int,
+  lost: Int,  // less the plants of that species that it adds, so it may be negative
+}
+
+pub fn Proposal.totals(self) -> Totals {
+  claim if @package is some(totals) {
+    result == totals
+  } else {
+    result.taken == @quantity and result.lost == @quantity
+  }
+
+  @package else Totals { taken: @quantity, lost: @quantity }
+}
 
 pub type Obstacle = already_replaced | out_of_season | too_wide | below_quota | date_too_far
 pub Obstacle is Json
 
 // Returns every reason why this can't be approved.
 pub fn Proposal.obstacles(self) -> List<Obstacle> {
-  claim result.has(:already_replaced) == (@quantity > @remaining)
+  claim result.has(:already_replaced) == (@totals().taken > @remaining)
   claim result.has(:out_of_season) == not @season.has(@planted_on)
   claim result.has(:too_wide) == (@spread_cm > @spacing_cm)
   claim result.has(:below_quota)
-    == (@quota is some(quota) and quota.plants < quota.minimum + @quantity)
+    == (@quota is some(quota) and quota.plants < quota.minimum + @totals().lost)
   claim result.has(:date_too_far) == not dates.is_within_five_years(@planted_on, time.date(@now))
 
+  Totals { taken, lost } = @totals()
   var found = List<Obstacle>()
-  if @quantity > @remaining { found.push(:already_replaced) }
+  if taken > @remaining { found.push(:already_replaced) }
   if not @season.has(@planted_on) { found.push(:out_of_season) }
   if @spread_cm > @spacing_cm { found.push(:too_wide) }
-  if @quota is some(quota) and quota.plants - @quantity < quota.minimum { found.push(:below_quota) }
+  if @quota is some(quota) and quota.plants - lost < quota.minimum { found.push(:below_quota) }
   if not dates.window_at(@now).has(@planted_on) { found.push(:date_too_far) }
   found
 }
@@ -53,7 +72,7 @@ pub check Swap {
   pub planted_on: PlantingDate,
   pub approved_at: Moment,
   pub covered_through: Date,
-  pub left_in_place: Size,  // of the planting that gives way
+  pub left_in_place: Size,  // of the planting that gives way, once all of a package is carried out
 }
 
 pub fn Proposal.allow(self) -> Swap? {
@@ -73,10 +92,10 @@ pub fn Proposal.allow(self) -> Swap? {
 
   // The bed has as many plants as before, and the project still has enough of a required native.
   claim if result is some(swap) {
-    swap.quantity == @quantity and swap.left_in_place + swap.quantity == @remaining
+    swap.quantity == @quantity and swap.left_in_place + @totals().taken == @remaining
   }
 
-  claim if result is some(swap) and @quota is some(quota) {
+  claim if result is some(swap) and @quota is some(quota) and @package is none {
     quota.plants - @remaining + swap.left_in_place >= quota.minimum
   }
 
@@ -102,7 +121,7 @@ pub fn Proposal.allow(self) -> Swap? {
     planted_on: @planted_on,
     approved_at: @now,
     covered_through: if restarted > @covered_through { restarted } else { @covered_through },
-    left_in_place: @remaining - @quantity,
+    left_in_place: @remaining - @totals().taken,
   }
 }
 
@@ -110,14 +129,21 @@ spec fn month_number(date: Date) -> Int { date.year * 12 + date.month }
 
 pub fn Proposal.explain(self, obstacle: Obstacle) -> Text {
   match obstacle {
-    :already_replaced => "it would replace {@quantity} of a planting that has {@remaining} left"
+    :already_replaced => {
+      subject = if @package is none { "it" } else { "its package" }
+      "{subject} would replace {@totals().taken} of a planting that has {@remaining} left"
+    }
     :out_of_season =>
       "{@planted_on} is outside the replacement's planting season, {@season.start} to {@season.end}"
     :too_wide =>
       "the replacement spreads to {@spread_cm} cm, and the bed's spacing is {@spacing_cm} cm"
     :below_quota => {
       quota = @quota else panic("only a proposal with a quota can fall below it")
-      "it would take {@quantity} of the project's {quota.plants} plants of a required native, whose minimum is {quota.minimum}"
+      if @package is some(totals) {
+        "its package would leave {quota.plants - totals.lost} of a required native, whose minimum is {quota.minimum}"
+      } else {
+        "it would take {@quantity} of the project's {quota.plants} plants of a required native, whose minimum is {quota.minimum}"
+      }
     }
     :date_too_far => {
       window = dates.window_at(@now)
