@@ -1,5 +1,6 @@
-// Approving a request replaces the plants. Admitting the designer has locked the project, so the
-// facts that the rules are given are still true at the commit.
+// Approving a request or a package replaces the plants. Admitting the designer has locked the
+// project, so the facts that the rules are given are still true at the commit.
+import format
 import json { Json }
 import server/db { Tx }
 import server/http
@@ -7,6 +8,8 @@ import server/row
 import server/row_ids { Id }
 import server/verbs { Verbs }
 import ./access { Designer, Identity, Plantings }
+import ./package_rules { Facts }
+import ./packages { ShownPackage }
 import ./plantings { Planting }
 import ./requests { Explained, Request }
 import ./swaps { Swap }
@@ -14,12 +17,16 @@ import ./warranties
 
 pub fn add_routes(edit router: http.Router<Identity>) {
   router.change("POST /projects/:project/requests/:id/approve", approve)
+  router.change("POST /projects/:project/packages/:id/approve", approve_package)
 }
+
+// ## A lone request
 
 type Outcome = approved(Request) | blocked(List<Explained>)
 
 // The same fields as any other error, and the obstacles too.
-data Refusal is Json { error: Literal, code: Literal, obstacles: List<Explained> }
+data Refusal<T> { error: Literal, code: Literal, obstacles: List<T> }
+Refusal<T: Json> is Json
 
 Outcome is http.Reply {
   fn respond(take self) -> http.Response {
@@ -66,6 +73,50 @@ fn approve(designer: Designer, edit tx: Tx, id: Int) -> Outcome {
   swap = proposal.allow() else return :blocked(requests.explain(proposal))
   :approved(carry_out(designer, edit tx, request, swap))
 }
+
+// ## A package
+
+type PackageOutcome = approved(ShownPackage) | blocked(List<RequestObstacle>)
+
+data RequestObstacle is Json { request_id: Int, obstacle: format.Flat<Explained> }
+
+PackageOutcome is http.Reply {
+  fn respond(take self) -> http.Response {
+    match take self {
+      :approved(package) => http.json(200, json.encode(package))
+      :blocked(obstacles) => {
+        refusal = Refusal { error: "that package can't be approved", code: "blocked", obstacles }
+        http.json(409, json.encode(refusal))
+      }
+    }
+  }
+}
+
+// A quota may be unmet between two of its swaps. Nobody sees that, since they're one transaction,
+// and the database checks its rules at the commit.
+fn approve_package(designer: Designer, edit tx: Tx, id: Int) -> PackageOutcome {
+  _ = packages.find_pending(designer.member, edit tx, id)
+  facts = packages.gather_facts(designer.member, edit tx, id)
+  allowed = facts.allow() else return :blocked(list_obstacles(facts))
+  for at, part in facts.parts { _ = carry_out(designer, edit tx, part.request, allowed[at]) }
+
+  tx.must_change("""
+    update {designer.packages()}
+    set status = 'approved', decided_by = {designer.member.account_id}, decided_at = {facts.now}
+    where id = {id}
+    """)
+  :approved(packages.show_package(designer.member, edit tx, id))
+}
+
+fn list_obstacles(facts: Facts) -> List<RequestObstacle> {
+  facts.parts.flat_map(part => {
+    requests.explain(facts.proposal(part)).map(obstacle => {
+      RequestObstacle { request_id: part.request.id.value, obstacle: format.Flat(obstacle) }
+    })
+  })
+}
+
+// ## Replacing the plants
 
 fn carry_out(designer: Designer, edit tx: Tx, request: Request, swap: Swap) -> Request {
   // The replacement gets one warranty, with the end that the rules gave it.

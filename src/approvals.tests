@@ -1,6 +1,8 @@
 import tasks
 import server/scenarios { Reply }
-import ./scenes { Ending, Garden, Site, new_garden, obstacles, species_body, with_server }
+import ./scenes {
+  Ending, Garden, Site, new_garden, new_natives, obstacles, species_body, turn, with_server,
+}
 
 with scenarios
 
@@ -224,5 +226,162 @@ test "an approval that meets a fault is all or nothing, and a retry gets its ans
     expect covered == swapped or (covered == untouched and first.end is not :status(200))
     expect designer.post(approve, "").text_at("status") == "approved"
     expect site.covered() == swapped
+  })
+}
+
+// ## Packages
+
+const at_home: List<Text> = ["10 Aster in Sun to 2028-04-01", "10 Fern in Shade to 2028-04-01"]
+const traded: List<Text> = ["10 Fern in Sun to 2028-04-15", "10 Aster in Shade to 2028-04-15"]
+
+// A blocked package's obstacles, each with its request's place in the package.
+fn placed_obstacles(site: Site, package: Str) -> List<(Int, Text)> {
+  (refusal, paths) = (site.approve(package), site.requests_in(package))
+  expect refusal.status() == 409 and refusal.text_at("code") == "blocked"
+  site.expect_whole(package, "pending")
+  List.filled_by(refusal.int_at("obstacles.size"), i => {
+    request = "{site.path}/requests/{refusal.int_at("obstacles.{i}.request_id")}"
+    expect site.owner.get(request).contains(refusal.text_at("obstacles.{i}.message"))
+    place = paths.find(request) else panic("that isn't one of the package's requests")
+    (Int(place), refusal.text_at("obstacles.{i}.code"))
+  })
+}
+
+test "an approved package trades two natives' beds, at one moment and once" {
+  with_server(() => {
+    natives = new_natives()
+    site = natives.site
+    package = site.ask_together(natives.trade())
+    expect site.contractor.post("{package}/approve", "").status() == 403
+
+    approved = site.approve(package)
+    expect approved.status() == 200 and approved.body == site.owner.get(package).body
+    expect not approved.contains("quotas") and not approved.contains("obstacles")
+    site.expect_whole(package, "approved")
+    expect site.covered() == traded
+    covered = site.owner.get("{site.path}/warranties")
+    expect [0, 1].map(i => covered.text_at("items.{i}.replaced_species")) == ["Aster", "Fern"]
+
+    again = site.approve(package)
+    expect again.status() == 409 and again.text_at("code") == "already_decided"
+    expect site.end(package, each(Ending.all)).text_at("code") == "already_decided"
+    expect site.approve(site.requests_in(package)[0]).text_at("code") == "in_package"
+    expect site.covered() == traded
+  })
+}
+
+test "a package that leaves too few of a native is blocked, until the quota is lowered" {
+  with_server(() => {
+    natives = new_natives()
+    site = natives.site
+    package = site.ask_together([
+      turn(6, natives.asters, natives.fern),
+      turn(4, natives.asters, natives.sedge),
+      turn(6, natives.ferns, natives.aster),
+    ])
+    expect site.quotas_in(package) == [[natives.aster, 10, 10, 6], [natives.fern, 10, 10, 10]]
+    expect placed_obstacles(site, package) == [(0, "below_quota"), (1, "below_quota")]
+    expect site.covered() == at_home
+
+    _ = site.set_quota(natives.aster, 6)
+    expect site.approve(package).status() == 200
+    expect site.covered() == [
+      "4 Fern in Shade to 2028-04-01",
+      "6 Fern in Sun to 2028-04-15",
+      "4 Sedge in Sun to 2028-04-15",
+      "6 Aster in Shade to 2028-04-15",
+    ]
+  })
+}
+
+test "a package may share out all of a planting, and no more" {
+  with_server(() => {
+    natives = new_natives()
+    site = natives.site
+    natives.lift_quotas()
+    six = turn(6, natives.asters, natives.sedge)
+    too_many = site.ask_together([six, turn(5, natives.asters, natives.fern)])
+    expect placed_obstacles(site, too_many) == [(0, "already_replaced"), (1, "already_replaced")]
+    expect site.end(too_many, :withdrawn).status() == 200
+    site.expect_whole(too_many, "withdrawn")
+
+    exact = site.ask_together([six, turn(4, natives.asters, natives.fern)])
+    expect site.approve(exact).status() == 200
+    expect site.covered() == [
+      "10 Fern in Shade to 2028-04-01",
+      "6 Sedge in Sun to 2028-04-15",
+      "4 Fern in Sun to 2028-04-15",
+    ]
+  })
+}
+
+test "any obstacle blocks a whole package, and each is listed with its request" {
+  with_server(() => {
+    natives = new_natives()
+    site = natives.site
+    natives.lift_quotas()
+    package = site.ask_together([
+      turn(2, natives.asters, natives.sedge),
+      turn(2, natives.asters, site.add_species("Phlox"), "2027-07-01"),
+      turn(2, natives.ferns, site.add_all_year("Itea", spread_cm: 90), "2072-04-15"),
+    ])
+    expect placed_obstacles(site, package)
+      == [(1, "out_of_season"), (2, "too_wide"), (2, "date_too_far")]
+    expect site.covered() == at_home
+  })
+}
+
+test "a package's five years run from the day of its approval" {
+  with_server(() => {
+    natives = new_natives()
+    site = natives.site
+    package = site.ask_together([
+      turn(10, natives.asters, natives.fern, "2032-01-07"),
+      turn(10, natives.ferns, natives.aster, "2022-01-07"),
+    ])
+    expect placed_obstacles(site, package) == [(0, "date_too_far")]
+    scenes.set_clock("2027-01-08T00:00:00Z")
+    expect placed_obstacles(site, package) == [(1, "date_too_far")]
+    scenes.set_clock("2027-01-07T23:59:00Z")
+    expect site.approve(package).status() == 200
+    expect site.covered() == ["10 Fern in Sun to 2033-01-07", "10 Aster in Shade to 2028-04-01"]
+  })
+}
+
+test "a package of 200 swaps clears a shortage, and each warranty follows its own chain" {
+  set_time_limit(5m)
+  with_server(() => {
+    natives = new_natives()
+    site = natives.site
+    ferns = site.approve(site.ask_together(natives.trade())).int_at("requests.0.replacement_id")
+    natives.lift_quotas()
+    phlox = site.add_species("Phlox")
+    entered = List.filled_by(199, _ => site.plant(natives.sun, phlox, 5))
+
+    first = site.contractor.get("{site.path}/plantings?species_id={phlox}")
+    second =
+      site.contractor.get("{site.path}/plantings?species_id={phlox}&after={first.text_at("next")}")
+    found = [first, second].flat_map(page => {
+      List.filled_by(page.int_at("items.size"), i => page.int_at("items.{i}.id"))
+    })
+
+    expect found == entered
+    swaps = found.map(planting => turn(5, planting, natives.sedge))
+      + [turn(4, ferns, natives.sedge, "2027-03-01")]
+    approved = site.approve(site.ask_together(swaps))
+    expect List.filled_by(200, i => approved.int_at("requests.{i}.planting_id")) == found + [ferns]
+
+    var page = site.owner.get("{site.path}/warranties"), lines = site.covered()
+    for _ in 0..2 {
+      query = "?after={page.text_at("next")}"
+      page = site.owner.get("{site.path}/warranties{query}")
+      lines += site.covered(query)
+    }
+
+    expect lines[..2] == ["6 Fern in Sun to 2028-04-15", "10 Aster in Shade to 2028-04-15"]
+    expect lines[2..201].all(line => line == "5 Sedge in Sun to 2028-04-15")
+    expect lines[201..] == ["4 Sedge in Sun to 2028-04-15"]
+    expect page.text_at("items.1.replaced_species") == "Fern"
+    expect page.text_at("items.1.original_species") == "Aster"
   })
 }

@@ -54,8 +54,8 @@ spec fn has_project_to_itself() -> Bool {
 // The admin could reach any table without those, and only reaches accounts.
 claim never uses owned.Whole.for_staff except [access.accounts_for_admin]
 
-// No other route carries out a swap, so the claims of `approve` cover them all.
-claim never uses approvals.carry_out except [approvals.approve]
+// No other route carries out a swap, so the claims of these two cover them all.
+claim never uses approvals.carry_out except [approvals.approve, approvals.approve_package]
 
 // HOSTS lists the names that the server answers to, and DATABASE_URL names the database.
 fn main() {

@@ -20,6 +20,7 @@ fn set_up_project(name: Str) -> Customer {
   for _ in 0..2 { _ = site.ask(garden.asters, fern, 2) }
   trade = [turn(1, garden.asters, fern), turn(1, ferns, garden.aster)]
   for ending in Ending.all { _ = site.end(site.ask_together(trade), ending) }
+  _ = site.approve(site.ask_together(trade))
   _ = site.ask_together(trade)
 
   Customer {

@@ -66,6 +66,7 @@ const routes_with_no_body: List<Text> = [
   "PUT /projects/:project/members/:account_id",
   "POST /projects/:project/requests/:id/approve",
   "POST /projects/:project/requests/:id/withdraw",
+  "POST /projects/:project/packages/:id/approve",
   "POST /projects/:project/packages/:id/withdraw",
 ]
 

@@ -4,7 +4,7 @@ import sql { Row }
 import time { Date }
 import ./requests { Request }
 import ./seasons { MonthDay, Season }
-import ./swaps { NativeCount, Proposal, Totals }
+import ./swaps { NativeCount, Proposal, Swap, Totals }
 import ./units { Centimeters, Months }
 
 // One of a package's requests, and the facts that are its own.
@@ -64,4 +64,11 @@ pub fn Facts.proposal_for(self, request: Request) -> Proposal {
   part = @parts.first_where(part => part.request.id == request.id)
     else panic("the database keeps a request pending for as long as its package is")
   @proposal(part)
+}
+
+// Returns a swap for each part, or none if any of them has an obstacle.
+pub fn Facts.allow(self) -> List<Swap>? {
+  var allowed = List<Swap>()
+  for part in @parts { allowed.push(try @proposal(part).allow()) }
+  allowed
 }

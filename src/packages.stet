@@ -76,20 +76,20 @@ pub fn gather_facts(member: Member, edit tx: Tx, id: Int) -> Facts {
 // ## Showing one
 
 // The bed and the replaced species are the planting's, so they're gone once that's deleted.
-data Names is Json, Row { bed: Text?, species: Text, replaced_species: Text? }
+pub data Names is Json, Row { bed: Text?, species: Text, replaced_species: Text? }
 
 data Named is Row { request: Request, names: Names }
 
 // Beds and species are never deleted, so a repeated reply may always show their names.
-data ShownRequest is Json {
+pub data ShownRequest is Json {
   request: format.Flat<Request>,
   names: format.Flat<Names>,
   obstacles: List<Explained>?,
 }
 
-ShownRequest is row_ids.Searchable { skip names }
+pub ShownRequest is row_ids.Searchable { skip names }
 
-data QuotaChange { species_id: Int, minimum: Quantity, before: Size, after: Int }
+pub data QuotaChange { species_id: Int, minimum: Quantity, before: Size, after: Int }
 
 // Only a pending package has quotas, and requests with obstacles.
 pub data ShownPackage is Json {

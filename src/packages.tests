@@ -100,6 +100,7 @@ test "a designer rejects a package, and it keeps its requests once their plantin
     package = site.ask_together(natives.trade())
     natives.lift_quotas()
     expect park.site.designer.get(package).status() == 404
+    expect site.owner.post("{package}/approve", "").status() == 403
     expect site.contractor.post("{package}/reject", reason).status() == 403
     expect site.designer.post("{package}/reject", `{"reason":" "}`).status() == 400
 
@@ -144,6 +145,7 @@ test "a package ends once, and leaves other requests and packages pending" {
     expect site.end(package, ending).status() == 200
 
     request = site.requests_in(package)[0]
+    expect site.approve(package).text_at("code") == "already_decided"
     expect site.approve(request).text_at("code") == "in_package"
     for again in Ending.all {
       expect site.end(package, again).text_at("code") == "already_decided"
