@@ -23,13 +23,15 @@ def years_after(date, years):
     return date.replace(year=year, day=min(date.day, calendar.monthrange(year, date.month)[1]))
 
 
-def call(token, method, path, body=None, copy=0):
+def call(token, method, path, body=None, copy=0, key=None):
     request = urllib.request.Request(
         f"http://127.0.0.1:{PORTS[copy]}{path}",
         method=method,
         data=None if body is None else json.dumps(body).encode(),
         headers={"authorization": f"Bearer {token}", "content-type": "application/json"},
     )
+    if key:
+        request.add_header("idempotency-key", key)
     try:
         reply = HTTP.open(request, timeout=60)
     except urllib.error.HTTPError as refusal:
@@ -77,7 +79,7 @@ class Project:
         return ok(self.tokens[role], method, self.path + path, body)
 
     def add(self, path, **body):
-        role = "contractor" if path == "/requests" else "designer"
+        role = "contractor" if path in ["/requests", "/packages"] else "designer"
         return self.send(role, "POST", path, body)["id"]
 
     def add_species(self, name, spread_cm=40):
@@ -183,6 +185,39 @@ def race_to_delete():
     assert [item["planting_id"] for item in project.covered()] == kept
 
 
+def race_packages():
+    """Each of 40 packages and 40 lone requests takes two asters, and the quota has room for 25."""
+    project = Project("packages")
+    bed = project.add("/beds", name="Border", spacing_cm=60)
+    aster, sedge = project.add_species("Aster"), project.add_species("Sedge")
+    date = {"planted_on": NEXT_SPRING}
+    asters = project.add("/plantings", bed_id=bed, species_id=aster, quantity=200, **date)
+    project.send("designer", "PUT", f"/quotas/{aster}", {"minimum": 150})
+    swap = {"planting_id": asters, "species_id": sedge, **date}
+    paths = []
+    for _ in range(40):
+        paths.append(f"/packages/{project.add('/packages', swaps=[{**swap, 'quantity': 1}] * 2)}")
+        paths.append(f"/requests/{project.add('/requests', quantity=2, **swap)}")
+
+    def approve(place):
+        path = f"{project.path}{paths[place]}/approve"
+        reply = call(project.tokens["designer"], "POST", path, None, place // 2 % 2)
+
+        # Others are being approved meanwhile, and half of a package would leave an odd number.
+        assert project.send("owner", "GET", "/quotas")["items"][0]["plants"] % 2 == 0
+        return reply
+
+    with ThreadPoolExecutor(24) as pool:
+        replies = list(pool.map(approve, range(80)))
+    assert sorted(status for status, _ in replies) == [200] * 25 + [409] * 55
+    for path, (status, body) in zip(paths, replies):
+        shown = project.send("owner", "GET", path)
+        statuses = {each["status"] for each in [shown, *shown.get("requests", [])]}
+        assert statuses == {"approved" if status == 200 else "pending"}, shown
+        assert status == 200 or {each["code"] for each in body["obstacles"]} == {"below_quota"}, body
+    assert project.covered()[0]["plants"] == 150
+
+
 def race_a_new_token():
     """A stolen token adds plantings from 24 connections, until the admin replaces it."""
     project = Project("theft")
@@ -229,6 +264,51 @@ def swap_the_largest_planting_many_times():
     assert len(project.send("owner", "GET", "/requests")["items"]) == 100
 
 
+def decide_the_largest_package():
+    """Each of 200 swaps has its own bed, planting and native, and every field is at its limit."""
+    name = "\N{HERB}" * 200
+    project = Project(name, warranty_months=1200)
+    most = {"quantity": 1_000_000, "planted_on": str(years_after(TODAY, 5))}
+    natives = [project.add_species(f"{name[3:]}{i:03}", 100_000) for i in range(200)]
+    swaps = []
+    for i, native in enumerate(natives):
+        bed = project.add("/beds", name=name, spacing_cm=100_000)
+        planting = project.add("/plantings", bed_id=bed, species_id=native, **most)
+        project.send("designer", "PUT", f"/quotas/{native}", {"minimum": 1_000_000})
+        swaps.append({"planting_id": planting, "species_id": natives[i - 1], **most})
+
+    def post(role, path, body=None, key=None):
+        began = time.monotonic()
+        reply = call(project.tokens[role], "POST", project.path + path, body, key=key)
+        assert time.monotonic() - began < 5, f"{path} was slow"
+        return reply
+
+    def post_twice(role, path, body=None):
+        status, first = post(role, path, body, key=path)
+        assert status in [200, 201], first
+        assert post(role, path, body, key=path) == (status, first)
+        return first
+
+    package = {"note": name * 10, "swaps": swaps}
+    sent = post_twice("contractor", "/packages", package)
+    assert [quota["after"] for quota in sent["quotas"]] == [1_000_000] * 200
+    unwanted = [project.add("/packages", **package) for _ in range(2)]
+    approved = post_twice("designer", f"/packages/{sent['id']}/approve")
+    assert [each["species_id"] for each in approved["requests"]] == natives[-1:] + natives[:-1]
+    assert [item["species_id"] for item in project.covered()] == natives[-1:] + natives[:-1]
+
+    status, blocked = post("designer", f"/packages/{unwanted[0]}/approve")
+    assert (status, len(blocked["obstacles"])) == (409, 200), blocked
+    post_twice("contractor", f"/packages/{unwanted[0]}/withdraw")
+
+    # This reply has the reason 201 times, so it's too large to keep for a repeat.
+    rejection = ("designer", f"/packages/{unwanted[1]}/reject", {"reason": name * 10}, "once")
+    status, rejected = post(*rejection)
+    assert [each["rejection_reason"] for each in rejected["requests"]] == [name * 10] * 200
+    status, repeat = post(*rejection)
+    assert (status, repeat["code"]) == (409, "already_done"), repeat
+
+
 if __name__ == "__main__":
     servers = [start(0), start(1)]
     try:
@@ -237,8 +317,10 @@ if __name__ == "__main__":
         race_for_a_quota()
         race_to_decide()
         race_to_delete()
+        race_packages()
         race_a_new_token()
         swap_the_largest_planting_many_times()
+        decide_the_largest_package()
     finally:
         for server in servers:
             server.terminate()
