@@ -1,7 +1,7 @@
 import server/scenarios { Reply, anonymous }
 import server/two_worlds
 import ./scenes {
-  Ending, Garden, new_garden, planting_body, request_body, species_body, with_server,
+  Ending, Garden, new_garden, planting_body, request_body, species_body, turn, with_server,
 }
 
 with scenarios
@@ -22,7 +22,9 @@ fn work_on(garden: Garden, guest_id: Str, is_first_way: Bool) -> Reply {
   expect site.set_quota(if is_first_way { garden.aster } else { garden.sedge }, 1).status() == 200
   (one, two) =
     (site.ask(planting, garden.sedge, 1, date), site.ask(garden.asters, species, count, date))
+  package = site.ask_together([turn(count - 1, planting, garden.aster, date)])
   if is_first_way {
+    expect site.end(package, :withdrawn).status() == 200
     expect site.designer.put("{site.path}/members/{guest_id}", "").status() == 204
     expect site.end(one, :rejected).status() == 200
   }
@@ -45,8 +47,13 @@ fn probe(park: Garden, id: Int) {
     _ = site.contractor.post("{path}/requests", body)
   }
 
-  _ = site.approve("{path}/requests/{id}")
-  for ending in Ending.all { _ = site.end("{path}/requests/{id}", ending) }
+  for swap in [turn(1, id, park.sedge), turn(1, park.asters, id)] { _ = site.send([swap]) }
+  for decided in ["{path}/requests/{id}", "{path}/packages/{id}"] {
+    _ = site.approve(decided)
+    for ending in Ending.all { _ = site.end(decided, ending) }
+  }
+
+  _ = designer.get("{path}/plantings?species_id={id}")
   _ = designer.put("{path}/beds/{id}", `{"name":"Orchid bed","spacing_cm":60}`)
   _ = designer.put("{path}/species/{id}", species_body("Orchid"))
   _ = site.set_quota(id, 1)

@@ -385,3 +385,108 @@ test "a package of 200 swaps clears a shortage, and each warranty follows its ow
     expect page.text_at("items.1.original_species") == "Aster"
   })
 }
+
+test "a package and a request that would each pass alone can't break a quota together" {
+  with_server(() => {
+    natives = new_natives()
+    site = natives.site
+    _ = site.set_quota(natives.aster, 6)
+    package = site.ask_together([
+      turn(2, natives.asters, natives.sedge),
+      turn(1, natives.asters, natives.fern),
+    ])
+    lone = site.ask(natives.asters, natives.sedge, 2, "2027-04-15")
+    refusal = race(site, package, lone)
+
+    asters = site.owner.get("{site.path}/quotas").int_at("items.0.plants")
+    if site.owner.get(lone).text_at("status") == "approved" {
+      expect asters == 8 and obstacles(refusal) == ["below_quota", "below_quota"]
+      site.expect_whole(package, "pending")
+    } else {
+      expect asters == 7 and obstacles(refusal) == ["below_quota"]
+      site.expect_whole(package, "approved")
+    }
+  })
+}
+
+test "two packages can't replace the same plants, and nor can one that's approved twice" {
+  is_same = each(false, true)
+  with_server(() => {
+    natives = new_natives()
+    site = natives.site
+    first = site.ask_together(natives.trade())
+    refusal = race(site, first, if is_same { first } else { site.ask_together(natives.trade()) })
+    if is_same {
+      expect refusal.text_at("code") == "already_decided"
+    } else {
+      expect obstacles(refusal) == ["already_replaced", "already_replaced"]
+    }
+
+    expect site.covered() == traded
+  })
+}
+
+test "a quota that's raised during a package's approval still holds" {
+  with_server(() => {
+    natives = new_natives()
+    site = natives.site
+    natives.lift_quotas()
+    package = site.ask_together(List.filled(2, turn(2, natives.asters, natives.sedge)))
+    (approval, raise) = simulate(
+      only: [],
+      () => tasks.all(() => site.approve(package), () => site.set_quota(natives.aster, 7)),
+    )
+    expect [approval.status(), raise.status()].sorted() == [200, 409]
+    site.expect_whole(package, if approval.status() == 200 { "approved" } else { "pending" })
+  })
+}
+
+test "a package that's approved as it's rejected or withdrawn is decided once, and whole" {
+  ending = each(Ending.all)
+  with_server(() => {
+    natives = new_natives()
+    site = natives.site
+    package = site.ask_together(natives.trade())
+    (approval, other) = simulate(
+      only: [],
+      () => tasks.all(() => site.approve(package), () => site.end(package, ending)),
+    )
+    expect [approval.status(), other.status()].sorted() == [200, 409]
+
+    is_approved = approval.status() == 200
+    expect (if is_approved { other } else { approval }).text_at("code") == "already_decided"
+    site.expect_whole(package, if is_approved { "approved" } else { ending.name })
+    expect site.covered() == if is_approved { traded } else { at_home }
+  })
+}
+
+test "a member who reads during a package's approval sees all of it or none" {
+  with_server(() => {
+    natives = new_natives()
+    site = natives.site
+    package = site.ask_together(natives.trade())
+    path = each(copy package, site.requests_in(package)[1], "{site.path}/warranties")
+    before = site.owner.get(path)
+    (approval, during) =
+      simulate(only: [], () => tasks.all(() => site.approve(package), () => site.owner.get(path)))
+    expect approval.status() == 200
+    expect during.body == before.body or during.body == site.owner.get(path).body
+  })
+}
+
+test "a package's approval that meets a fault is all or nothing, and a retry gets its answer" {
+  set_time_limit(5m)
+  with_server(() => {
+    natives = new_natives()
+    site = natives.site
+    package = site.ask_together(natives.trade())
+    designer = site.designer.with_header("idempotency-key", "once")
+
+    first = simulate(() => designer.post("{package}/approve", ""))
+    covered = site.covered()
+    expect covered == traded or (covered == at_home and first.end is not :status(200))
+    site.expect_whole(package, if covered == traded { "approved" } else { "pending" })
+    expect designer.post("{package}/approve", "").text_at("status") == "approved"
+    expect site.covered() == traded
+  })
+}

@@ -1,7 +1,7 @@
 import tasks
 import server/scenarios { Reply }
 import ./scenes {
-  Ending, Garden, new_garden, new_site, obstacles, planting_body, request_body, with_server,
+  Ending, Garden, new_garden, new_site, obstacles, planting_body, request_body, turn, with_server,
 }
 
 with scenarios
@@ -137,6 +137,22 @@ test "a request that's made as its planting is deleted either keeps it or gets 4
     } else {
       expect made.status() == 404 and deletion.status() == 204
       expect site.owner.get(path).int_at("items.size") == 0
+    }
+  })
+}
+
+test "a package that's sent as one of its plantings is deleted either keeps it or isn't saved" {
+  with_server(() => {
+    garden = new_garden()
+    site = garden.site
+    more = site.plant(garden.bed, garden.aster, 1)
+    swaps = [turn(1, more, garden.sedge), turn(4, garden.asters, garden.sedge)]
+    (deletion, sent) = delete_asters_during(garden, () => site.send(swaps))
+    saved = site.owner.get("{site.path}/requests").int_at("items.size")
+    if sent.status() == 201 {
+      expect deletion.text_at("code") == "in_use" and saved == 2
+    } else {
+      expect sent.status() == 404 and deletion.status() == 204 and saved == 0
     }
   })
 }

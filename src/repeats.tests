@@ -1,7 +1,7 @@
 // A write that's sent again with the same Idempotency-Key.
 import tasks
 import server/scenarios { TestClient, day, move_clock }
-import ./scenes { new_garden, obstacles, request_body, with_server }
+import ./scenes { new_garden, new_natives, obstacles, package_body, request_body, with_server }
 
 with scenarios
 
@@ -57,5 +57,37 @@ test "a repeat shows nothing that's been deleted, and nothing to a member who's 
     expect site.designer.delete("{site.path}/members/{bo.id}").status() == 204
     expect keyed(bo.client).post(path, body).text_at("code") == "already_done"
     expect site.owner.get(path).int_at("items.size") == 2
+  })
+}
+
+test "a package that's sent twice at once is saved once" {
+  with_server(() => {
+    natives = new_natives()
+    (contractor, path) = (keyed(natives.site.contractor), natives.site.path)
+    body = package_body(natives.trade())
+    replies =
+      simulate(only: [], () => tasks.map_index(2, _ => contractor.post("{path}/packages", body)))
+    expect replies.all(reply => reply.status() == 201 and reply.body == replies[0].body)
+    expect contractor.get("{path}/requests").int_at("items.size") == 2
+  })
+}
+
+test "a package's decision gets its first reply again, and a blocked one is judged afresh" {
+  with_server(() => {
+    natives = new_natives()
+    site = natives.site
+    package = site.ask_together(natives.trade()[..1])
+    expect obstacles(keyed(site.designer).post("{package}/approve", "")) == ["below_quota"]
+    natives.lift_quotas()
+
+    (client, verb, body) = each(
+      (site.designer, "approve", ""),
+      (site.designer, "reject", `{"reason":"Too dull"}`),
+      (site.contractor, "withdraw", ""),
+    )
+
+    first = keyed(client).post("{package}/{verb}", body)
+    repeat = keyed(client).post("{package}/{verb}", body)
+    expect first.status() == 200 and repeat.status() == 200 and repeat.body == first.body
   })
 }
