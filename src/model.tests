@@ -1,9 +1,10 @@
 // Runs generated steps on the server and on a plain model, which is written from SPEC.md and keeps
 // a record for each single plant. The model calls none of the server's code.
+import arrays
 import json
 import time { Date }
 import server/scenarios { day, move_clock }
-import ./scenes { Ending, Site, new_site, planting_body, species_body, with_server }
+import ./scenes { Ending, Site, new_site, planting_body, species_body, turn, with_server }
 
 with scenarios
 
@@ -49,6 +50,7 @@ type Few = Int where 1 <= it <= 4
 
 // A pick chooses among the plantings or the requests that there are so far, from the newest back.
 data Ask { pick: u8, kind: Kind, count: Few, when: When }
+type Asks = [Ask?; 3]
 
 // All that can happen while a request waits for its approval.
 type Change =
@@ -66,6 +68,9 @@ type Step =
   | ask_and_approve(Ask)
   | ask_change_and_approve(Ask, Change)
   | ask_end_and_delete(Ask, Ending)
+  | send(Asks)
+  | send_and_approve(Asks)
+  | send_change_and_approve(Asks, Change)
   | approve(pick: u8)
   | change(Change)
 
@@ -81,9 +86,10 @@ data Plant {
 }
 
 data Asked {
-  path: Text,
+  path: Text,  // where it's decided, which is its package's if it has one
   planting: Int,
   ask: Ask,
+  is_packaged: Bool = false,
   status: Text = "pending",
   replacement: Int? = none,
 }
@@ -147,7 +153,8 @@ fn World.change(edit self, change: Change) {
 fn World.end(edit self, index: Int, ending: Ending) {
   is_pending = @requests[index].status == "pending"
   expect @site.end(@requests[index].path, ending).status() == if is_pending { 200 } else { 409 }
-  if is_pending { @requests[index].status = ending.name }
+  if not is_pending { return }
+  for i in @decided_with(index) { @requests[i].status = ending.name }
 }
 
 fn World.plant(edit self, plot: Plot, kind: Kind, count: Int, when: When) {
@@ -219,22 +226,46 @@ fn World.wait_for_end_of_cover(edit self, when: When, is_day_after: Bool) {
 // ## Requests
 
 // Asking for the species that's there already is refused, so this asks for the next one. Returns
-// the request's index, unless there's nothing to replace.
-fn World.ask(edit self, wanted: Ask) -> Int? {
+// none if there's nothing to replace.
+fn World.choose(self, wanted: Ask) -> (Int, Ask)? {
   (planting, current) = @plantings[try picked(wanted.pick, @plantings.size)]
   kind = if wanted.kind == current { Kind.all[(Int(current) + 1) % 3] } else { wanted.kind }
-  path = @site.ask(planting, @species_ids[Int(kind)], wanted.count, wanted.when.date)
-  @requests.push(Asked { path, planting, ask: Ask { ..wanted, kind } })
+  (planting, Ask { ..wanted, kind })
+}
+
+// Returns the request's index.
+fn World.ask(edit self, wanted: Ask) -> Int? {
+  (planting, ask) = try @choose(wanted)
+  path = @site.ask(planting, @species_ids[Int(ask.kind)], ask.count, ask.when.date)
+  @requests.push(Asked { path, planting, ask })
   @requests.size - 1
 }
 
-// Tries the swap plant by plant, and then looks at the whole garden.
-fn World.approve(edit self, index: Int) {
-  asked = copy @requests[index]
-  (ask, reply) = (asked.ask, @site.approve(asked.path))
-  new_id = if reply.status() == 200 { reply.int_at("replacement_id") } else { 0 }
-  var after = copy @plants, swapped = 0, all_fit = true
-  for edit plant in after {
+// Returns the index of the package's first request.
+fn World.ask_together(edit self, wanted: Asks) -> Int? {
+  chosen = wanted.filter_map(one => @choose(try one))
+  if chosen.is_empty() { return none }
+  path = @site.ask_together(chosen.map(((planting, ask)) => {
+    turn(ask.count, planting, @species_ids[Int(ask.kind)], ask.when.date)
+  }))
+
+  for (planting, ask) in chosen {
+    @requests.push(Asked { path, planting, ask, is_packaged: true })
+  }
+
+  @requests.size - chosen.size
+}
+
+// The indexes of this request, and of those that are decided with it.
+fn World.decided_with(self, index: Int) -> List<Int> {
+  List.filled_by(@requests.size, i => i).filter(i => @requests[i].path == @requests[index].path)
+}
+
+// Makes one swap in `plants`, plant by plant. Returns whether it's allowed, apart from the quotas.
+fn World.try_swap(self, edit plants: List<Plant>, asked: Asked, new_id: Int) -> Bool {
+  ask = asked.ask
+  var swapped = 0, all_fit = true
+  for edit plant in plants {
     if plant.planting != asked.planting or swapped == ask.count { continue }
     swapped += 1
     if @spreads[Int(ask.kind)].cm > @spacings[Int(plant.plot)].cm { all_fit = false }
@@ -245,18 +276,35 @@ fn World.approve(edit self, index: Int) {
     plant.planting = new_id
   }
 
-  is_allowed = asked.status == "pending"
-    and swapped == ask.count
+  swapped == ask.count
     and all_fit
     and @seasons[Int(ask.kind)].months.has(ask.when.month)
     and years_from_today(-5) <= ask.when.date <= years_from_today(5)
-    and @meets_quotas(after)
+}
+
+// Tries the request's swap, or all of its package's, and then looks at the whole garden.
+fn World.approve(edit self, index: Int) {
+  asked = copy @requests[index]
+  (together, reply) = (@decided_with(index), @site.approve(asked.path))
+  new_ids = List.filled_by(together.size, place => {
+    field = if asked.is_packaged { "requests.{place}.replacement_id" } else { "replacement_id" }
+    if reply.status() == 200 { reply.int_at(field) } else { 0 }
+  })
+
+  var after = copy @plants, each_is_allowed = true
+  for place, i in together {
+    if not @try_swap(edit after, @requests[i], new_ids[place]) { each_is_allowed = false }
+  }
+
+  is_allowed = asked.status == "pending" and each_is_allowed and @meets_quotas(after)
   expect reply.status() == if is_allowed { 200 } else { 409 }
   if is_allowed {
     @plants = after
-    @plantings.push((new_id, ask.kind))
-    @requests[index].status = "approved"
-    @requests[index].replacement = new_id
+    for place, i in together {
+      @plantings.push((new_ids[place], @requests[i].ask.kind))
+      @requests[i].status = "approved"
+      @requests[i].replacement = new_ids[place]
+    }
   } else {
     // The server has to refuse it itself, and not leave that to a rule of the database's.
     expect reply.text_at("code")
@@ -329,6 +377,13 @@ fn World.take_step(edit self, step: Step) {
       @end(@ask(ask) else return, ending)
       @change(:delete_planting(ask.pick))
     }
+    :send(asks) => _ = @ask_together(asks)
+    :send_and_approve(asks) => @approve(@ask_together(asks) else return)
+    :send_change_and_approve(asks, change) => {
+      index = @ask_together(asks) else return
+      @change(change)
+      @approve(index)
+    }
     :approve(pick) => @approve(picked(pick, @requests.size) else return)
     :change(change) => @change(change)
   }
@@ -346,3 +401,27 @@ test "the server agrees with a plain list of plants" (steps: Steps) {
     }
   })
 }
+
+// Among all of those steps, few packages have no obstacle. Here every species fits and is in
+// season, and two are natives, so the counts decide.
+test "packages agree with a plain list of plants where only the counts matter" (
+  packages: Packages,
+) {
+  set_time_limit(5m)
+  with_server(() => {
+    var world = new_world()
+    for kind in Kind.all { world.correct_species(kind, :small, :all_year) }
+    for plot in Plot.all { world.plant(plot, :sedge, 4, :spring) }
+    world.set_quota(:aster, 7)
+    world.set_quota(:sedge, 7)
+    for asks in packages {
+      in_winter = arrays.map(asks, one => one.map(ask => Ask { ..ask, when: :winter }))
+      world.take_step(:send_and_approve(in_winter))
+      world.expect_same_warranties()
+      world.expect_same_quotas()
+      world.expect_same_requests()
+    }
+  })
+}
+
+type Packages = List<Asks> where it.size <= 12
