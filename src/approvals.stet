@@ -42,9 +42,11 @@ Outcome is http.Reply {
 
 // A blocked request stays pending, since a later swap or a change of design may clear its way.
 fn approve(designer: Designer, edit tx: Tx, id: Int) -> Outcome {
-  // Only a pending request is carried out, with the swap that the rules allowed for its own facts.
+  // Only a pending lone request is carried out, with the swap that the rules allowed for its own
+  // facts.
   claim before carry_out(_, _, request, swap) {
     request.status == :pending
+      and request.package_id is none
       and last requests.find(_, _, id) returned found
       and identical(found, request)
       and last Request.proposal(request, _, _) returned proposal
@@ -95,10 +97,35 @@ PackageOutcome is http.Reply {
 // A quota may be unmet between two of its swaps. Nobody sees that, since they're one transaction,
 // and the database checks its rules at the commit.
 fn approve_package(designer: Designer, edit tx: Tx, id: Int) -> PackageOutcome {
+  // Only a pending package with no obstacle is carried out. Its requests go in turn, each with a
+  // swap that's safe for it.
+  claim before carry_out(_, _, request, swap) {
+    last packages.find(_, _, id) returned package
+      and package.status == :pending
+      and last packages.gather_facts(_, _, id) returned facts
+      and facts.is_clear()
+      and carry_out.calls.size < facts.parts.size
+      and identical(request, facts.parts[carry_out.calls.size].request)
+      and facts.is_safe(facts.parts[carry_out.calls.size], swap)
+  }
+
+  // It's blocked only if it has an obstacle. Otherwise all of its requests are carried out.
+  claim if succeeds {
+    any packages.gather_facts(_, _, gathered_id) returned facts {
+      gathered_id == id
+        and (result is :approved(_)) == facts.is_clear()
+        and carry_out.calls.size == if result is :approved(_) { facts.parts.size } else { 0 }
+    }
+  }
+
   _ = packages.find_pending(designer.member, edit tx, id)
   facts = packages.gather_facts(designer.member, edit tx, id)
   allowed = facts.allow() else return :blocked(list_obstacles(facts))
-  for at, part in facts.parts { _ = carry_out(designer, edit tx, part.request, allowed[at]) }
+  for at, part in facts.parts {
+    invariant carry_out.calls.size == at
+
+    _ = carry_out(designer, edit tx, part.request, allowed[at])
+  }
 
   tx.must_change("""
     update {designer.packages()}

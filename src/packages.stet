@@ -53,6 +53,12 @@ pub fn find_pending(member: Member, edit tx: Tx, id: Int) -> Package {
 // Gathers what the rules need to know of a pending package, as it is now. It takes three
 // statements, and counts each native once, however many swaps there are.
 pub fn gather_facts(member: Member, edit tx: Tx, id: Int) -> Facts {
+  // It's judged by the time at which it's looked at, and by the project's term.
+  claim if succeeds { Clock.now returned result.now }
+  claim if succeeds {
+    any projects.show_project returned project { project.warranty_months == result.warranty_months }
+  }
+
   parts = tx.all<Part>("""
     select request.*, species.season_start, species.season_end, species.spread_cm, bed.spacing_cm,
       planting.species_id as replaced_species_id, planting.remaining,

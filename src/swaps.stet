@@ -28,10 +28,10 @@ pub data Proposal {
 
 pub data NativeCount { plants: Size, minimum: Quantity }
 
-// What a whole package does to the planting that gives way, and to that planting's species.
+// What a whole package does. A lone request's totals are just its own quantity.
 pub data Totals {
-  taken: Int,
-  lost: Int,  // less the plants of that species that it adds, so it may be negative
+  taken: Int,  // from the planting that gives way
+  lost: Int,   // of that planting's species, less those that it adds, so it may be negative
 }
 
 pub fn Proposal.totals(self) -> Totals {
