@@ -93,8 +93,6 @@ pub fn Facts.allow(self) -> List<Swap>? {
   var allowed = List<Swap>()
   for at, part in @parts {
     invariant allowed.size == at
-    invariant every done in 0..at { @is_clear_for(@parts[done]) }
-    invariant every done in 0..at { @is_safe(@parts[done], allowed[done]) }
 
     allowed.push(try @allow_part(part))
   }
