@@ -6,7 +6,7 @@ import ./scenes { Ending, new_garden, turn, with_server }
 
 with scenarios
 
-// A project that has been through each kind of change, with requests still to decide.
+// A project that has been through each kind of change, with requests and packages still to decide.
 fn set_up_project(name: Str) -> Customer {
   garden = new_garden(name)
   site = garden.site
@@ -21,7 +21,7 @@ fn set_up_project(name: Str) -> Customer {
   trade = [turn(1, garden.asters, fern), turn(1, ferns, garden.aster)]
   for ending in Ending.all { _ = site.end(site.ask_together(trade), ending) }
   _ = site.approve(site.ask_together(trade))
-  _ = site.ask_together(trade)
+  for _ in 0..2 { _ = site.ask_together(trade) }
 
   Customer {
     people: [site.designer, site.contractor, site.owner],
