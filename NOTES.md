@@ -4,6 +4,9 @@
 - **Should another contractor's withdrawal of a decided package get 404?** It gets 409
   `already_decided`, as it does for a lone request, and so does their withdrawal of one of its
   requests. While the package is pending, both get 404. Only its author is told `in_package`.
+- **Must a repeat get its first reply even if that was over 1 MiB?** It gets 409 `already_done`, and
+  nothing is done twice. The server library keeps no larger reply. Each request shows its package's
+  reason, so 200 swaps reach that size if they're rejected with some 1,600 Chinese characters.
 
 ## Rules that must always hold
 1. No replacement is approved for a date outside its planting season.

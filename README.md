@@ -3,7 +3,8 @@
 An HTTP service on Postgres. When a nursery runs out of a plant, the contractor asks for another
 species, and a designer approves or rejects it. An approval has to be in season, fit the bed's
 spacing and keep the project's native quotas. The warranty then moves to the replacement, and the
-owner can see what's covered and what it replaced. NOTES.md has the finer rules.
+owner can see what's covered and what it replaced. Several swaps can be sent as a package, which is
+decided as one. NOTES.md has the finer rules.
 
 ## Running it
 
@@ -16,7 +17,8 @@ http://127.0.0.1:8080:
 `stet release` builds the program into out/. It reads `DATABASE_URL`, `ADMIN_TOKEN`, `HOST`, `PORT`
 and `HOSTS` (the names that it answers to). Several copies can share one database.
 
-In another shell with the same `ADMIN_TOKEN`, this takes a new database through one swap:
+In another shell with the same `ADMIN_TOKEN`, this takes a new database through one swap, and then
+a package:
 
 ```sh
 api() { curl -s -X "$2" "127.0.0.1:8080$3" -H "Authorization: Bearer $1" ${4:+--json "$4"}; echo; }
@@ -43,6 +45,14 @@ api $owner GET $p/warranties    # 6 asters, and 4 sedges that replaced asters
 
 api $contractor POST $p/requests '{"planting_id": 1, "species_id": 2, "quantity": 1, "planted_on": "'$year'-07-01"}'
 api $designer POST $p/requests/2/approve    # 409: out of season, and below the quota
+
+# The asters are at their minimum, so the first of these swaps would be blocked alone.
+api $contractor GET "$p/plantings?species_id=1"
+api $contractor POST $p/packages '{"note": "Trade places", "swaps": [
+  {"planting_id": 1, "species_id": 2, "quantity": 3, "planted_on": "'$year'-04-20"},
+  {"planting_id": 2, "species_id": 1, "quantity": 3, "planted_on": "'$year'-04-20"}]}'
+api $designer GET $p/packages/1    # no obstacles, and 6 asters before and after
+api $designer POST $p/packages/1/approve
 ```
 
 ## Routes
@@ -68,6 +78,9 @@ Send a token as `Authorization: Bearer …`. A project's members can read all of
 | `POST …/requests/:id/approve` | designer | |
 | `POST …/requests/:id/reject` | designer | `reason` |
 | `POST …/requests/:id/withdraw` | its author | |
+| `POST …/packages` | contractor | 1 to 200 `swaps`, each with `planting_id`, `species_id`, `quantity` and `planted_on`, and an optional `note` |
+| `GET …/packages`, `…/packages/:id` | member | `?status=`, as for requests |
+| `POST …/packages/:id/approve`, `/reject`, `/withdraw` | as for a request | |
 | `GET …/warranties` | member | `?bed_id=`. Each item has its `bed`, `species`, `plants` and `ends_on`, and a replacement has `replaced_species` and `original_species` |
 | `GET /healthz` | anyone | |
 
@@ -75,9 +88,10 @@ A list has up to 100 `items`. If it has a `next`, pass that as `?after=`.
 
 A write that succeeded isn't done again if it's resent within a day with the same `Idempotency-Key`
 header. It gets its first reply, or 409 `already_done` if the row has since been deleted or the
-caller has left the project. A write that was refused saved nothing, so it's judged afresh: a blocked
-approval can succeed under the same key once its obstacle has gone. A different write under a key
-that has succeeded gets 409 `key_reused`. A call for a new token ignores the key.
+caller has left the project, or if that reply was over 1 MiB (see NOTES.md). A write that was refused
+saved nothing, so it's judged afresh: a blocked approval can succeed under the same key once its
+obstacle has gone. A different write under a key that has succeeded gets 409 `key_reused`. A call for
+a new token ignores the key.
 
 An approval that the rules block gets 409, with `obstacles`. Each has a `message` with the numbers,
 and a `code`: `out_of_season`, `too_wide`, `below_quota`, `already_replaced` or `date_too_far`. A
@@ -91,10 +105,30 @@ Deleting a planting takes it out of the warranties and its quota's count. It get
 pending or approved request names the planting, or an approval made it, and 409 if a quota needs it.
 Its rejected and withdrawn requests stay as they were, with the same `planting_id`.
 
+### Packages
+
+Each swap becomes a request with a `package_id`. If one would be refused as a lone request, nothing is
+saved, and the refusal's `field` says which, counting from 0: `swaps[1]`, or `swaps[1].quantity`.
+
+A package has a request's `id`, `status`, `note`, `requested_by`, `requested_at`, `decided_by`,
+`decided_at` and `rejection_reason`, and a list shows just those. Sending, fetching or deciding one
+also shows its `requests` in the order sent. Each has the names `bed`, `species` and
+`replaced_species`, or only `species` if its planting has been deleted. While the package is pending,
+each request has its `obstacles`, the same as when it's fetched alone. The package then has `quotas`
+too, with `species_id`, `minimum`, `before` and `after` for each required native that it takes or adds.
+
+Season, spacing and the five years are judged for each request. If together they take more than a
+planting has left, each request on it has `already_replaced`. If a native's `after` is below its
+minimum, each request that takes it has `below_quota`. Any obstacle blocks the whole approval, and the
+409 lists every one with its `request_id`.
+
+Every request takes its package's decision, and deciding one alone gets 409 `in_package`. A package
+can't be edited, so its author withdraws it and sends another.
+
 ## How the rules are checked
 
 ### Proved
-**The decision,** for the facts that it's given (src/swaps.stet):
+**A lone request's decision,** for the facts that it's given (src/swaps.stet):
 - A swap is allowed exactly when its date is in season and within five years of today, its spread is
   within the spacing, the planting has enough plants left, and the replaced species stays at or above
   its minimum. Each of those that fails is listed as an obstacle. Seasons that run over New Year are
@@ -107,11 +141,22 @@ Its rejected and withdrawn requests stay as they were, with the same `planting_i
 - The facts are the request's own quantity and date, the clock's time during the approval, and the
   answers to lookups of the species that's asked for, of the replaced planting with its bed, quota
   and warranty, and of the project's term.
-- Only a request that was read as pending is carried out, and with the swap that was allowed for it.
-  An approval that doesn't end in an error is blocked if it has an obstacle, and otherwise is carried
-  out once, recording one warranty with that swap's end date.
+- Only a request that was read as pending and in no package is carried out, and with the swap that was
+  allowed for it. An approval that doesn't end in an error is blocked if it has an obstacle, and
+  otherwise is carried out once, recording one warranty with that swap's end date.
 - A blocked approval has the code of each of that request's obstacles, and no other. Their messages,
   and turning them into a 409, are only tested.
+
+**A package,** for the facts that it's given (src/package_rules.stet and src/approvals.stet):
+- Each request has exactly the obstacles that "Packages" describes above, and the package is allowed
+  exactly when none has any.
+- An allowed package takes no native below its minimum. The plants left in each planting and all that
+  replace them add up to what was there. Each replacement is in season, fits its bed, is within five
+  years, and is covered for a full term or as long as the old plants, whichever ends later.
+- Only a package that was read as pending is carried out. An approval that doesn't end in an error
+  carries out none of the requests that it read if there's an obstacle, and otherwise each one once.
+- The time is the clock's during the approval, and the term is the project's. Gathering the requests,
+  their other facts and the quotas is only tested. So is showing the obstacles and the `quotas`.
 
 **Who writes** (src/access.stet and src/main.stet):
 - A route that takes a `Designer` or a `Contractor` only admits a member in that role. Finding a
@@ -137,17 +182,22 @@ These hold whichever route writes (src/database.stet). A test sends a write that
   shorter.
 - Each planting has a warranty, and has lost exactly the plants of its approved requests.
 - A pending or approved request's planting is in its project, and neither side of a swap is deleted.
-- A decided request is never updated.
+- A decided request or package is never updated.
+- Each of a package's requests has its status, decider, time of decision and reason.
 
 ### Only tested
 - **Races.** An approval meets another, a raised quota, a correction of its species or its bed, a
   rejection, a withdrawal and a new token, and a planting's deletion meets a new request, each
   decision and an approval under the same quota, each in a sample of simulated orders. Approvals,
   rejections, withdrawals, deletions and a new token also race on two real servers.
+- **Packages in races.** An approval meets a lone request's, another package's, its own repeat, a
+  raised quota, a rejection, a withdrawal and a reader, and sending one meets a deletion. Packages and
+  lone requests also race for a quota on two real servers, which time the largest package too.
 - **Inputs:** the limit on a designer's planting date, and a NUL in each text field of each route.
-- **Faults and repeats:** crashes and lost replies during an approval, and idempotency keys.
+- **Faults and repeats:** crashes and lost replies during a request's or a package's approval, and
+  idempotency keys.
 - **What members are shown:** the owner's list, quotas' counts and requests' statuses and plantings,
-  against a plant-by-plant model. Its steps approve, reject and withdraw requests, add and delete
-  plantings, set and lift quotas, correct species and beds, and let warranties end.
+  against a plant-by-plant model. Its steps approve, reject and withdraw requests and packages, add and
+  delete plantings, set and lift quotas, correct species and beds, and let warranties end.
 - **Sign-in, and who may see and change what.** An outsider gets the same replies whichever of two
   sets of data a project holds. Both have as many rows, since ids do show that (see NOTES.md).

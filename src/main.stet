@@ -1,6 +1,7 @@
 // An HTTP service where landscape designers approve contractors' plant substitutions. Any number of
-// copies can share the database. swaps.stet has the rules for an approval, database.stet has the
-// tables, and access.stet says who may do what. NOTES.md lists what must always hold.
+// copies can share the database. swaps.stet and package_rules.stet have the rules for an approval,
+// database.stet has the tables, and access.stet says who may do what. NOTES.md lists what must
+// always hold.
 
 import cores
 import keys
