@@ -1,6 +1,5 @@
 // Runs generated steps on the server and on a plain model, which is written from SPEC.md and keeps
 // a record for each single plant. The model calls none of the server's code.
-import arrays
 import json
 import time { Date }
 import server/scenarios { day, move_clock }
@@ -415,7 +414,11 @@ test "packages agree with a plain list of plants where only the counts matter" (
     world.set_quota(:aster, 7)
     world.set_quota(:sedge, 7)
     for asks in packages {
-      in_winter = arrays.map(asks, one => one.map(ask => Ask { ..ask, when: :winter }))
+      var in_winter = copy asks
+      for edit one in in_winter {
+        if edit one is some(ask) { ask.when = :winter }
+      }
+
       world.take_step(:send_and_approve(in_winter))
       world.expect_same_warranties()
       world.expect_same_quotas()
