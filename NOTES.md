@@ -1,12 +1,17 @@
 # Notes
 
 ## Open questions about the spec
-- **Should another contractor's withdrawal of a decided package get 404?** It gets 409
-  `already_decided`, as it does for a lone request, and so does their withdrawal of one of its
-  requests. While the package is pending, both get 404. Only its author is told `in_package`.
-- **Must a repeat get its first reply even if that was over 1 MiB?** It gets 409 `already_done`, and
-  nothing is done twice. The server library keeps no larger reply. Each request shows its package's
-  reason, so 200 swaps reach that size if they're rejected with some 1,600 Chinese characters.
+The ticket for rescheduling allows any date, starts the term again from it, and leaves other plantings
+alone. For a planting that's been part of a swap, that can break rules 1, 5, 8 and 12, so they win.
+- **May a replacement be moved out of its season, or over five years from the day of its approval?**
+  It gets 409 `out_of_season` or `date_too_far`, since it couldn't have been approved for that date.
+  So if it really went in out of season, that date can't be recorded.
+- **May a replacement that's moved earlier have less cover than the planting that it replaced?** It
+  takes the new date, but its cover ends no sooner than that planting's, as at an approval.
+- **When a partly or wholly replaced planting is moved later, should its replacements' cover follow?**
+  Any that would end sooner is extended to the same day, all down the chain, as if the move had come
+  before the swaps. They keep their planting dates. Moving it back doesn't shorten their cover again,
+  so after a mistyped date, reschedule each of them to its own date too, oldest first.
 
 ## Rules that must always hold
 1. No replacement is approved for a date outside its planting season.
@@ -28,6 +33,8 @@
     at the same moment.
 12. Each of a package's replacements is in season, fits its bed, is within five years and keeps my
     cover.
+13. Rescheduling is saved whole or not at all, even after a crash or a race.
+14. Rescheduling changes no count of plants, and no request or package.
 
 ## Rules that the owner has settled
 - A quota counts the approved design, whatever its dates, and can't be set above the count. So a
@@ -39,6 +46,11 @@
 - A package's quotas are judged on today's count, less all that it takes, plus all that it adds. Every
   swap counts as asked, even one with an obstacle. A pending package reserves nothing, and its gains
   help no other request or package.
+- Another contractor's withdrawal of a decided request or package gets 409 `already_decided`. While
+  it's pending they get 404, and only its author is told `in_package`.
+- A repeat whose first reply was over 1 MiB gets 409 `already_done`, and nothing is done twice.
+- A designer may reschedule a whole planting, as often as needed, and its term then runs from the new
+  date. Requests and packages keep the dates that were asked for, and a pending one stays pending.
 - A correction of a species or a bed shows everywhere, the owner's history included, and undoes no
   approval. A renamed species keeps its quota, and a new spread may leave approved plants too wide.
 - Names that only look alike, such as "Red oak" with two spaces, are separate species.
@@ -58,8 +70,9 @@
 - A package can only take plants that are there already, and not those that it adds. A quota's `after`
   may be negative, if the package takes more than there are.
 - `?species_id=` also lists plantings that have no plants left, and nothing for an unknown species.
-- Season and spacing are checked when a replacement is approved. They don't limit a designer's own
-  plantings.
+- Season and spacing are checked when a replacement is approved. If its date changes, the season is
+  checked again, as the species has it then. Neither limits a designer's own plantings.
+- A planting with no plants left can be rescheduled too.
 - An approval's day is that of its `decided_at`, which is taken once it has its project's lock.
 - A saved planting or approval stands, however far off its date is. A swap of those plants keeps
   their cover.
