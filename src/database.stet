@@ -297,5 +297,51 @@ pub Migrations is db.Schema {
               (request.status, request.decided_by, request.decided_at, request.rejection_reason))
         """,
     ),
+
+    // A replacement starts on the date that was asked for, and may then be rescheduled. The first
+    // four of these take over from the rule that the last one drops.
+    db_rules.always(
+      "replacement_is_as_requested_in_kind",
+      "request",
+      """
+        status <> 'approved' or exists (select 1 from planting
+          where project_id = request.project_id and id = request.replacement_id
+            and (replaced_id, species_id, quantity)
+              = (request.planting_id, request.species_id, request.quantity))
+        """,
+    ).ignorable(),
+    db_rules.on_insert(
+      "replacement_is_as_requested_in_date",
+      "planting",
+      """
+        new.replaced_id is null or exists (select 1 from request
+          where project_id = new.project_id and replacement_id = new.id
+            and planted_on = new.planted_on)
+        """,
+    ).ignorable(),
+    db_rules.on_update(
+      "replacement_moves_in_season",
+      "planting",
+      """
+        new.replaced_id is null or new.planted_on = old.planted_on or exists (select 1 from species
+          where project_id = new.project_id and id = new.species_id
+            and case when season_start <= season_end
+              then to_char(new.planted_on, 'MM-DD') between season_start and season_end
+              else to_char(new.planted_on, 'MM-DD') >= season_start
+                or to_char(new.planted_on, 'MM-DD') <= season_end
+            end)
+        """,
+    ).ignorable(),
+    db_rules.on_update(
+      "replacement_moves_within_five_years",
+      "planting",
+      """
+        new.replaced_id is null or new.planted_on = old.planted_on or exists (select 1 from request
+          where project_id = new.project_id and replacement_id = new.id
+            and new.planted_on between (decided_at at time zone 'UTC')::date - interval '5 years'
+              and (decided_at at time zone 'UTC')::date + interval '5 years')
+        """,
+    ).ignorable(),
+    db_rules.drop("replacement_is_as_requested").ignorable(),
   ]
 }

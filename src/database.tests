@@ -7,9 +7,12 @@ with scenarios
 
 // Sends a statement as a faulty route might, and expects a refusal that has these words.
 fn expect_refused(words: Str, statement: sql.Statement) {
+  expect send(statement) fails e and e.operator_message().contains(words)
+}
+
+fn send(statement: sql.Statement) {
   with db.Pool = db.new_pool(), db.Db = test_db.of_scene() {
-    expect db.transaction(tx => tx.execute(statement)) fails e
-      and e.operator_message().contains(words)
+    db.transaction(tx => tx.execute(statement))
   }
 }
 
@@ -126,6 +129,41 @@ test "the database takes a replacement only within five years of the day of its 
 
     set_clock(each("2022-05-01T00:00:00Z", "2032-05-01T23:59:00Z"))
     expect save_approval(Saved {}) succeeds
+  })
+}
+
+fn move_replacement(to: Str) -> sql.Statement {
+  "update planting set planted_on = {to}::date where replaced_id is not null"
+}
+
+test "the database lets a replacement move only within its season" {
+  (start, end) = each(("04-10", "05-20"), ("05-20", "04-10"))
+  with_pending_request(garden => {
+    expect save_approval(Saved {}) succeeds
+    correct_sedge(garden, 60, start, end)
+    expect send(move_replacement("2027-05-01")) succeeds  // where it is, whatever the season
+    for to in if start < end {
+      ["2027-04-09", "2027-05-21"]
+    } else {
+      ["2027-04-11", "2027-05-19"]
+    } {
+      expect_refused("replacement_moves_in_season", move_replacement(to))
+    }
+
+    for to in ["2027-04-10", "2027-05-20"] { expect send(move_replacement(to)) succeeds }
+  })
+}
+
+test "the database lets a replacement move only within five years of its approval" {
+  with_pending_request(_ => {
+    set_clock("2027-04-10T23:59:00Z")
+    expect save_approval(Saved {}) succeeds
+    set_clock("2030-01-01T00:00:00Z")
+    for to in ["2022-04-09", "2032-04-11"] {
+      expect_refused("replacement_moves_within_five_years", move_replacement(to))
+    }
+
+    for to in ["2022-04-10", "2032-04-10"] { expect send(move_replacement(to)) succeeds }
   })
 }
 
