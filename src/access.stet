@@ -220,7 +220,7 @@ pub type Plantings {}
 Plantings is tables.OfTenant {
   name = "planting"
   tenant_column = "project_id"
-  fixed = ["bed_id", "species_id", "planted_on", "quantity", "replaced_id", "original_id"]
+  fixed = ["bed_id", "species_id", "quantity", "replaced_id", "original_id"]
 }
 
 pub Plantings is row_ids.Table {
@@ -236,7 +236,7 @@ pub type Warranties {}
 Warranties is tables.OfTenant {
   name = "warranty"
   tenant_column = "project_id"
-  fixed = ["planting_id", "ends_on"]
+  fixed = ["planting_id"]
 }
 
 pub fn Member.warranties(self) -> sql.Rows<Warranties> { Warranties.readable(@project) }

@@ -56,6 +56,7 @@ fn probe(park: Garden, id: Int) {
   _ = designer.get("{path}/plantings?species_id={id}")
   _ = designer.put("{path}/beds/{id}", `{"name":"Orchid bed","spacing_cm":60}`)
   _ = designer.put("{path}/species/{id}", species_body("Orchid"))
+  _ = site.reschedule(id, "2027-05-01")
   _ = site.set_quota(id, 1)
   _ = designer.delete("{path}/quotas/{id}")
   _ = designer.delete("{path}/plantings/{id}")

@@ -22,6 +22,7 @@ import ./plantings
 import ./projects
 import ./quotas
 import ./requests
+import ./reschedules
 import ./species
 import ./warranties
 
@@ -32,6 +33,7 @@ fn add_routes(edit router: http.Router<Identity>) {
   species.add_routes(edit router)
   warranties.add_routes(edit router)
   plantings.add_routes(edit router)
+  reschedules.add_routes(edit router)
   quotas.add_routes(edit router)
   requests.add_routes(edit router)
   packages.add_routes(edit router)

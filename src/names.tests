@@ -53,6 +53,7 @@ fn samples(garden: Garden) -> List<Sample> {
     (designer, "POST /projects/:project/species", species_body("Fern")),
     (designer, "PUT /projects/:project/species/:id", species_body("Daisy")),
     (designer, "POST /projects/:project/plantings", planting_body(garden.bed, garden.aster, 1)),
+    (designer, "POST /projects/:project/plantings/:id/reschedule", `{"planted_on":"2027-04-02"}`),
     (designer, "PUT /projects/:project/quotas/:species_id", `{"minimum":1}`),
     (contractor, "POST /projects/:project/requests", noted),
     (designer, "POST /projects/:project/requests/:id/reject", `{"reason":"Too dull"}`),

@@ -50,14 +50,14 @@ fn list_plantings(
   tx.page<Planting>(rows, "id", paging.page())
 }
 
-fn show_planting(member: Member, edit tx: Tx, id: Int) -> Planting {
+pub fn show_planting(member: Member, edit tx: Tx, id: Int) -> Planting {
   error.found(tx.find<Planting>(member.plantings(), id))
 }
 
 data NewPlanting is Json { bed_id: Int, species_id: Int, planted_on: Date, quantity: Quantity }
 
 // An old date is accepted, since a site has existing plants.
-fn check_date(date: Date, now: Moment) -> PlantingDate {
+pub fn check_date(date: Date, now: Moment) -> PlantingDate {
   if date > dates.window_at(now).latest {
     refusal = error.bad_request("must be at most five years ahead", code: "date_too_far")
     fail error.with_field(refusal, "planted_on")

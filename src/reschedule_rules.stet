@@ -20,7 +20,7 @@ pub data Replacement {
   replaced_cover: Date,  // the last day for the planting that it took over from
 }
 
-pub type Obstacle = out_of_season(Season) | date_too_far(dates.Window)
+pub type Obstacle = out_of_season | date_too_far
 
 pub fn Move.obstacle(self) -> Obstacle? {
   // Only a replacement is ever refused. It may always keep the date that it has, since a correction
@@ -32,9 +32,9 @@ pub fn Move.obstacle(self) -> Obstacle? {
 
   replacement = try @replacement
   if @to == replacement.planted_on { return none }
-  if not replacement.season.has(@to) { return :out_of_season(replacement.season) }
-  window = dates.window_at(replacement.approved_at)
-  if window.has(@to) { none } else { :date_too_far(window) }
+  if not replacement.season.has(@to) { return :out_of_season }
+  if not dates.window_at(replacement.approved_at).has(@to) { return :date_too_far }
+  none
 }
 
 spec fn Replacement.could_be_approved_for(self, date: Date) -> Bool {

@@ -32,11 +32,11 @@ test "a replacement may move to the edges of its season and its five years, and 
   }
 
   for to in ["2027-02-28", "2027-06-01"] {
-    expect move_replacement(to).obstacle() is some(:out_of_season(_))
+    expect move_replacement(to).obstacle() is some(:out_of_season)
   }
 
   for to in ["2022-04-09", "2032-04-11"] {
-    expect move_replacement(to).obstacle() is some(:date_too_far(_))
+    expect move_replacement(to).obstacle() is some(:date_too_far)
   }
 }
 

@@ -92,6 +92,12 @@ pub fn Site.plant(self, bed: Int, species: Int, quantity: Int, date: Str = "2027
   @designer.post("{@path}/plantings", planting_body(bed, species, quantity, date)).int_at("id")
 }
 
+pub fn date_body(date: Str) -> Text { json.object().put("planted_on", date).finish() }
+
+pub fn Site.reschedule(self, planting: Int, date: Str) -> Reply {
+  @designer.post("{@path}/plantings/{planting}/reschedule", date_body(date))
+}
+
 // What the owner is told is under warranty, with a line for each planting.
 pub fn Site.covered(self, query: Str = "") -> List<Text> {
   reply = @owner.get("{@path}/warranties{query}")

@@ -30,6 +30,22 @@ pub fn record(designer: Designer, edit tx: Tx, planting_id: Id<Plantings>, ends_
   )
 }
 
+// No swap may shorten the owner's cover. So whatever has replaced some of these plants, through any
+// chain of swaps, is extended to the same day if it would end sooner.
+pub fn move_end(designer: Designer, edit tx: Tx, planting_id: Int, ends_on: Date) {
+  (rows, plantings) = (designer.warranties(), designer.member.plantings())
+  tx.must_change("update {rows} set ends_on = {ends_on} where planting_id = {planting_id}")
+  tx.execute("""
+    update {rows} set ends_on = {ends_on}
+    where ends_on < {ends_on} and planting_id in (
+      with recursive chain as (
+        select planting.id from {plantings} where planting.replaced_id = {planting_id}
+        union all
+        select planting.id from chain join {plantings} on planting.replaced_id = chain.id)
+      select chain.id from chain)
+    """)
+}
+
 pub fn last_day(member: Member, edit tx: Tx, planting_id: Int) -> Date {
   row.required(
     tx.one<Date>("select ends_on from {member.warranties()} where planting_id = {planting_id}")

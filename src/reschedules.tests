@@ -1,0 +1,252 @@
+import server/scenarios
+import ./scenes { Natives, Site, date_body, new_natives, planting_body, with_server }
+
+with scenarios
+
+const ferns_as_entered: Str = "10 Fern in Shade to 2028-04-01"
+
+// All that a member can read of the plants and the swaps.
+fn read_all(site: Site) -> List<Text> {
+  ["plantings", "warranties", "quotas", "requests", "packages"].map(list => {
+    copy site.owner.get("{site.path}/{list}").body
+  })
+}
+
+// The planting dates in the owner's list.
+fn dates_shown(site: Site) -> List<Text> {
+  listed = site.owner.get("{site.path}/warranties")
+  List.filled_by(listed.int_at("items.size"), i => listed.text_at("items.{i}.planted_on"))
+}
+
+// It's 2027-01-06, with ten asters and ten ferns for 2027-04-01, and no quotas.
+fn with_beds(scene: fn(Natives)) {
+  with_server(() => {
+    natives = new_natives()
+    natives.lift_quotas()
+    scene(natives)
+  })
+}
+
+test "a planting is rescheduled later, to the same date and earlier, and its warranty follows" {
+  with_beds(natives => {
+    (site, asters) = (natives.site, natives.asters)
+    moved = site.reschedule(asters, "2027-05-20")
+    expect moved.status() == 200 and moved.text_at("planted_on") == "2027-05-20"
+    expect moved.int_at("quantity") == 10 and moved.int_at("remaining") == 10
+    expect moved.body == site.owner.get("{site.path}/plantings/{asters}").body
+    expect site.covered() == ["10 Aster in Sun to 2028-05-20", ferns_as_entered]
+    expect dates_shown(site) == ["2027-05-20", "2027-04-01"]
+
+    before = read_all(site)
+    expect site.reschedule(asters, "2027-05-20").body == moved.body and read_all(site) == before
+
+    expect site.reschedule(asters, "2027-03-10").status() == 200
+    expect site.covered() == ["10 Aster in Sun to 2028-03-10", ferns_as_entered]
+  })
+}
+
+test "a rescheduled planting may leave the owner's list and come back, and its quota counts it" {
+  with_server(() => {
+    natives = new_natives()
+    (site, asters) = (natives.site, natives.asters)
+    expect site.reschedule(asters, "2028-02-29").status() == 200
+    expect site.covered() == ["10 Aster in Sun to 2029-02-28", ferns_as_entered]
+
+    expect site.reschedule(asters, "2026-01-05").status() == 200
+    expect site.covered() == [ferns_as_entered]
+    expect site.owner.get("{site.path}/quotas").int_at("items.0.plants") == 10
+
+    expect site.reschedule(asters, "2026-01-06").status() == 200
+    expect site.covered() == ["10 Aster in Sun to 2027-01-06", ferns_as_entered]
+  })
+}
+
+test "a rescheduled planting gets its own project's term, in or out of season" {
+  with_server(() => {
+    (_, site) = (scenes.new_site("garden"), scenes.new_site("park", warranty_months: 18))
+    asters = site.plant(site.add_bed(), site.add_species("Aster"), 10)
+    expect site.reschedule(asters, "2027-08-31").status() == 200
+    expect site.covered() == ["10 Aster in Border to 2029-02-28"]
+  })
+}
+
+test "a replacement is rescheduled, and its request reads as it did" {
+  with_beds(natives => {
+    site = natives.site
+    request = site.ask(natives.asters, natives.sedge, 4, "2027-04-15")
+    approval = site.approve(request)
+    moved = site.reschedule(approval.int_at("replacement_id"), "2027-05-10")
+    expect moved.status() == 200 and moved.int_at("replaced_id") == natives.asters
+
+    expect site.covered()
+      == ["6 Aster in Sun to 2028-04-01", ferns_as_entered, "4 Sedge in Sun to 2028-05-10"]
+    expect dates_shown(site) == ["2027-04-01", "2027-04-01", "2027-05-10"]
+    expect site.owner.get("{site.path}/warranties").text_at("items.2.replaced_species") == "Aster"
+    expect site.owner.get(request).body == approval.body
+  })
+}
+
+test "one of a package's replacements is rescheduled, and the package reads as it did" {
+  with_beds(natives => {
+    site = natives.site
+    package = site.ask_together(natives.trade())
+    approval = site.approve(package)
+    expect site.reschedule(approval.int_at("requests.0.replacement_id"), "2027-05-01").status()
+      == 200
+    expect site.covered() == ["10 Fern in Sun to 2028-05-01", "10 Aster in Shade to 2028-04-15"]
+    expect site.owner.get(package).body == approval.body
+  })
+}
+
+test "a request or a package on a rescheduled planting stays pending, with its own date" {
+  with_beds(natives => {
+    site = natives.site
+    pending = if each(false, true) {
+      site.ask_together([scenes.turn(4, natives.asters, natives.sedge, "2027-06-10")])
+    } else {
+      site.ask(natives.asters, natives.sedge, 4, "2027-06-10")
+    }
+
+    before = site.owner.get(pending)
+    expect site.reschedule(natives.asters, "2027-06-01").status() == 200
+    expect before.text_at("status") == "pending" and site.owner.get(pending).body == before.body
+
+    expect site.approve(pending).status() == 200
+    expect site.covered()
+      == ["6 Aster in Sun to 2028-06-01", ferns_as_entered, "4 Sedge in Sun to 2028-06-10"]
+  })
+}
+
+test "rescheduling takes a likely date, a designer and one of the project's plantings" {
+  with_beds(natives => {
+    (site, asters, park) = (natives.site, natives.asters, scenes.new_garden("park"))
+    (path, deleted) = ("{site.path}/plantings", site.plant(natives.sun, natives.sedge, 1))
+    expect site.designer.delete("{path}/{deleted}").status() == 204
+    before = read_all(site) + read_all(park.site)
+
+    expect site.reschedule(asters, "2032-01-07").text_at("code") == "date_too_far"
+    for date in ["2032-01-07", "3027-04-15", "1899-12-31", "2027-02-29"] {
+      refused = site.reschedule(asters, date)
+      as_new = site.designer.post(path, planting_body(natives.sun, natives.aster, 1, date))
+      expect refused.status() == 400 and refused.body == as_new.body
+    }
+
+    route = "{path}/{asters}/reschedule"
+    expect site.designer.post(route, `{}`).status() == 400
+    for (client, status) in [(site.contractor, 403), (site.owner, 403), (park.site.designer, 404)] {
+      expect client.post(route, date_body("2027-05-20")).status() == status
+    }
+
+    for id in [park.asters, deleted] { expect site.reschedule(id, "2027-05-20").status() == 404 }
+    expect read_all(site) + read_all(park.site) == before
+
+    expect site.reschedule(asters, "2032-01-06").status() == 200
+    expect site.covered() == ["10 Aster in Sun to 2033-01-06", ferns_as_entered]
+  })
+}
+
+test "a rescheduling that's resent under its key gets its first reply, and undoes no later one" {
+  with_beds(natives => {
+    site = natives.site
+    designer = site.designer.with_header("idempotency-key", "once")
+    route = "{site.path}/plantings/{natives.asters}/reschedule"
+    first = designer.post(route, date_body("2027-05-01"))
+    expect site.reschedule(natives.asters, "2027-05-20").status() == 200
+
+    repeat = designer.post(route, date_body("2027-05-01"))
+    expect repeat.status() == 200 and repeat.body == first.body
+    expect repeat.text_at("planted_on") == "2027-05-01"
+    expect site.covered() == ["10 Aster in Sun to 2028-05-20", ferns_as_entered]
+    expect dates_shown(site) == ["2027-05-20", "2027-04-01"]
+  })
+}
+
+// ## Where the rules for swaps come first
+
+// Returns the replacement's id.
+fn swap(site: Site, planting: Int, species: Int, quantity: Int, date: Str) -> Int {
+  site.approve(site.ask(planting, species, quantity, date)).int_at("replacement_id")
+}
+
+fn expect_blocked(site: Site, planting: Int, date: Str, code: Str) {
+  before = read_all(site)
+  refused = site.reschedule(planting, date)
+  expect refused.status() == 409 and refused.text_at("code") == code
+  expect refused.text_at("field") == "planted_on" and read_all(site) == before
+}
+
+test "a replacement can't be rescheduled out of its season, as that is now" {
+  with_beds(natives => {
+    site = natives.site
+    phlox = site.add_species("Phlox")
+    planting = swap(site, natives.asters, phlox, 4, "2027-04-15")
+    expect_blocked(site, planting, "2027-06-01", "out_of_season")
+    expect site.reschedule(planting, "2027-05-31").status() == 200
+
+    // It's now too wide as well, which no date can change.
+    autumn = scenes.species_body("Phlox", 90, "09-01", "10-31")
+    expect site.designer.put("{site.path}/species/{phlox}", autumn).status() == 200
+    expect_blocked(site, planting, "2027-05-30", "out_of_season")
+    for date in ["2027-05-31", "2027-09-01"] {
+      expect site.reschedule(planting, date).status() == 200
+    }
+  })
+}
+
+test "a replacement can't be rescheduled over five years from the day of its approval" {
+  with_beds(natives => {
+    site = natives.site
+    sedges = swap(site, natives.asters, natives.sedge, 4, "2027-04-15")
+    expect site.reschedule(sedges, "2032-01-07").status() == 400  // as for a new planting
+
+    scenes.set_clock("2029-01-06T09:00:00Z")
+    for date in ["1927-04-15", "2022-01-05", "2032-01-07"] {
+      expect_blocked(site, sedges, date, "date_too_far")
+    }
+
+    for date in ["2022-01-06", "2032-01-06"] {
+      expect site.reschedule(sedges, date).status() == 200
+    }
+  })
+}
+
+test "a replacement that's rescheduled earlier keeps the cover of the plants that it replaced" {
+  with_beds(natives => {
+    site = natives.site
+    sedges = swap(site, natives.asters, natives.sedge, 10, "2027-04-15")
+    for (date, ends_on) in [("2027-04-10", "2028-04-10"), ("2026-01-05", "2028-04-01")] {
+      expect site.reschedule(sedges, date).text_at("planted_on") == date
+      expect site.covered() == [ferns_as_entered, "10 Sedge in Sun to {ends_on}"]
+    }
+  })
+}
+
+test "a replaced planting that's rescheduled later leaves none of its chain with less cover" {
+  with_beds(natives => {
+    (site, asters) = (natives.site, natives.asters)
+    sedges = swap(site, asters, natives.sedge, 7, "2027-04-15")
+    ferns = swap(site, sedges, natives.fern, 2, "2027-04-20")
+    _ = swap(site, asters, natives.fern, 3, "2027-09-01")
+    dates = dates_shown(site)
+    covered_to = [
+      (sedges, "2027-05-01", ["2028-05-01", "2028-05-01", "2028-09-01"]),
+      (asters, "2027-07-01", ["2028-07-01", "2028-07-01", "2028-09-01"]),
+
+      // Moving it back changes no other planting. Each gets its own term again in its turn.
+      (asters, "2027-04-01", ["2028-07-01", "2028-07-01", "2028-09-01"]),
+      (sedges, "2027-04-15", ["2028-04-15", "2028-07-01", "2028-09-01"]),
+      (ferns, "2027-04-20", ["2028-04-15", "2028-04-20", "2028-09-01"]),
+    ]
+
+    for (planting, date, ends) in covered_to {
+      expect site.reschedule(planting, date).status() == 200
+      expect site.covered() == [
+        ferns_as_entered,
+        "5 Sedge in Sun to {ends[0]}",
+        "2 Fern in Sun to {ends[1]}",
+        "3 Fern in Sun to {ends[2]}",
+      ]
+      expect dates_shown(site)[2..] == dates[2..]
+    }
+  })
+}
