@@ -1,3 +1,4 @@
+import tasks
 import server/scenarios
 import ./scenes { Natives, Site, date_body, new_natives, planting_body, with_server }
 
@@ -248,5 +249,108 @@ test "a replaced planting that's rescheduled later leaves none of its chain with
       ]
       expect dates_shown(site)[2..] == dates[2..]
     }
+  })
+}
+
+// ## Races and faults
+
+test "two designers who reschedule a planting at once leave one's date, with that date's cover" {
+  with_beds(natives => {
+    site = natives.site
+    other = site.add_member("second designer", "designer").client
+    route = "{site.path}/plantings/{natives.asters}/reschedule"
+    (one, two) = simulate(
+      only: [],
+      () => tasks.all(
+        () => site.reschedule(natives.asters, "2027-05-20"),
+        () => other.post(route, date_body("2027-06-10")),
+      ),
+    )
+
+    expect one.text_at("planted_on") == "2027-05-20" and two.text_at("planted_on") == "2027-06-10"
+    expect (dates_shown(site)[0], site.covered()[0]) is (
+      "2027-05-20",
+      "10 Aster in Sun to 2028-05-20",
+    ) | ("2027-06-10", "10 Aster in Sun to 2028-06-10")
+  })
+}
+
+test "a planting that's rescheduled as a swap of it is approved ends the same in either order" {
+  is_package = each(false, true)
+  with_beds(natives => {
+    (site, asters) = (natives.site, natives.asters)
+    other = site.add_member("second designer", "designer").client
+    asked = if is_package {
+      site.ask_together([scenes.turn(4, asters, natives.sedge)])
+    } else {
+      site.ask(asters, natives.sedge, 4, "2027-04-15")
+    }
+
+    (moved, approval) = simulate(
+      only: [],
+      () => tasks.all(
+        () => site.reschedule(asters, "2027-07-01"),
+        () => other.post("{asked}/approve", ""),
+      ),
+    )
+
+    expect moved.status() == 200 and approval.body == site.owner.get(asked).body
+    expect site.covered()
+      == ["6 Aster in Sun to 2028-07-01", ferns_as_entered, "4 Sedge in Sun to 2028-07-01"]
+    expect dates_shown(site) == ["2027-07-01", "2027-04-01", "2027-04-15"]
+  })
+}
+
+test "a planting that's rescheduled as it's deleted is gone, with its warranty" {
+  with_beds(natives => {
+    site = natives.site
+    other = site.add_member("second designer", "designer").client
+    (moved, deletion) = simulate(
+      only: [],
+      () => tasks.all(
+        () => site.reschedule(natives.asters, "2027-07-01"),
+        () => other.delete("{site.path}/plantings/{natives.asters}"),
+      ),
+    )
+
+    expect moved.status() is 200 | 404 and deletion.status() == 204
+    expect site.covered() == [ferns_as_entered]
+  })
+}
+
+test "an owner who reads as a planting is rescheduled sees all of it or none" {
+  with_beds(natives => {
+    (site, path) = (natives.site, "{natives.site.path}/warranties")
+    _ = swap(site, natives.asters, natives.sedge, 4, "2027-04-15")
+    before = site.owner.get(path)
+    (moved, during) = simulate(
+      only: [],
+      () => tasks.all(
+        () => site.reschedule(natives.asters, "2027-07-01"),
+        () => site.owner.get(path),
+      ),
+    )
+
+    expect moved.status() == 200
+    expect during.body == before.body or during.body == site.owner.get(path).body
+  })
+}
+
+test "a rescheduling that meets a fault is all or nothing, and a retry gets its answer" {
+  set_time_limit(5m)
+  with_beds(natives => {
+    site = natives.site
+    _ = swap(site, natives.asters, natives.sedge, 4, "2027-04-15")
+    designer = site.designer.with_header("idempotency-key", "once")
+    route = "{site.path}/plantings/{natives.asters}/reschedule"
+    before = read_all(site)
+
+    first = simulate(() => designer.post(route, date_body("2027-07-01")))
+    after_fault = read_all(site)
+    expect designer.post(route, date_body("2027-07-01")).text_at("planted_on") == "2027-07-01"
+    expect site.covered()
+      == ["6 Aster in Sun to 2028-07-01", ferns_as_entered, "4 Sedge in Sun to 2028-07-01"]
+    expect after_fault == read_all(site)
+      or (after_fault == before and first.end is not :status(200))
   })
 }
