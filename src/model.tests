@@ -56,6 +56,7 @@ type Change =
   | end(pick: u8, ending: Ending)
   | plant(Plot, Kind, Few, When)
   | delete_planting(pick: u8)
+  | reschedule(pick: u8, when: When)
   | set_quota(Kind, Few)
   | lift_quota(Kind)
   | correct_species(Kind, Width, Season)
@@ -82,7 +83,10 @@ data Plant {
   covered_to: Text,
   replaced: Kind? = none,
   original: Kind? = none,
+  past: List<Cover> = [],  // of each plant that stood in its place, oldest first
 }
+
+data Cover { planting: Int, to: Text }
 
 data Asked {
   path: Text,  // where it's decided, which is its package's if it has one
@@ -91,6 +95,7 @@ data Asked {
   is_packaged: Bool = false,
   status: Text = "pending",
   replacement: Int? = none,
+  years_allowed: (Text, Text) = ("", ""),  // the first and last dates, on the day of its approval
 }
 
 data World {
@@ -102,6 +107,7 @@ data World {
   spacings: List<Width> = Plot.all.map(plot => plot.spacing),
   plants: List<Plant> = [],
   plantings: List<(Int, Kind)> = [],
+  planted_on: Map<Int, Text> = Map(),
   requests: List<Asked> = [],
   quotas: Map<Kind, Int> = Map(),
 }
@@ -141,6 +147,7 @@ fn World.change(edit self, change: Change) {
     :end(pick, ending) => @end(picked(pick, @requests.size) else return, ending)
     :plant(plot, kind, count, when) => @plant(plot, kind, count, when)
     :delete_planting(pick) => @delete_planting(picked(pick, @plantings.size) else return)
+    :reschedule(pick, when) => @reschedule(picked(pick, @plantings.size) else return, when)
     :set_quota(kind, minimum) => @set_quota(kind, minimum)
     :lift_quota(kind) => @lift_quota(kind)
     :correct_species(kind, spread, season) => @correct_species(kind, spread, season)
@@ -166,6 +173,37 @@ fn World.plant(edit self, plot: Plot, kind: Kind, count: Int, when: When) {
   planting = reply.int_at("id")
   @plants.grow_by(count, Plant { planting, plot, kind, covered_to: when.a_year_on })
   @plantings.push((planting, kind))
+  @planted_on[planting] = when.date
+}
+
+fn World.reschedule(edit self, index: Int, when: When) {
+  (id, kind) = @plantings[index]
+  is_blocked = @planted_on.get(id) != some(when.date) and @requests.any(asked => {
+    (first, last) = asked.years_allowed
+    asked.replacement == id
+      and not (@seasons[Int(kind)].months.has(when.month) and first <= when.date <= last)
+  })
+
+  status = if when.date > years_from_today(5) { 400 } else if is_blocked { 409 } else { 200 }
+  expect @site.reschedule(id, when.date).status() == status
+  if status != 200 { return }
+
+  @planted_on[id] = when.date
+  for edit plant in @plants { plant.restart_cover(id, when.a_year_on) }
+}
+
+// The term starts again for the plant of this planting that stands here, or once did. From then on,
+// none has less cover than the one before it.
+fn Plant.restart_cover(edit self, planting: Int, to: Str) {
+  var covers = @past + [Cover { planting: @planting, to: @covered_to }]
+  at = covers.find_where(cover => cover.planting == planting) else return
+  covers[at].to = to
+  for i in max(at, 1)..covers.size {
+    if covers[i].to < covers[i - 1].to { covers[i].to = copy covers[i - 1].to }
+  }
+
+  @covered_to = (covers.pop() else panic("it has its own")).to
+  @past = covers
 }
 
 fn World.delete_planting(edit self, index: Int) {
@@ -268,6 +306,7 @@ fn World.try_swap(self, edit plants: List<Plant>, asked: Asked, new_id: Int) -> 
     if plant.planting != asked.planting or swapped == ask.count { continue }
     swapped += 1
     if @spreads[Int(ask.kind)].cm > @spacings[Int(plant.plot)].cm { all_fit = false }
+    plant.past.push(Cover { planting: plant.planting, to: plant.covered_to })
     if plant.original is none { plant.original = plant.kind }
     if ask.when.a_year_on > plant.covered_to { plant.covered_to = ask.when.a_year_on }
     plant.replaced = plant.kind
@@ -303,6 +342,8 @@ fn World.approve(edit self, index: Int) {
       @plantings.push((new_ids[place], @requests[i].ask.kind))
       @requests[i].status = "approved"
       @requests[i].replacement = new_ids[place]
+      @requests[i].years_allowed = (years_from_today(-5), years_from_today(5))
+      @planted_on[new_ids[place]] = @requests[i].ask.when.date
     }
   } else {
     // The server has to refuse it itself, and not leave that to a rule of the database's.
@@ -320,6 +361,7 @@ data Line is json.Json {
   bed: Text,
   species: Text,
   plants: Int,
+  planted_on: Text,
   ends_on: Text,
   replaced_species: Text?,
   original_species: Text?,
@@ -339,6 +381,9 @@ fn World.expect_same_warranties(self) {
   })
 
   expect shown.sorted() == expected.sorted()
+  for line in listed.items {
+    expect @planted_on.get(line.planting_id) == some(line.planted_on)
+  }
 }
 
 fn World.expect_same_quotas(self) {
@@ -428,3 +473,24 @@ test "packages agree with a plain list of plants where only the counts matter" (
 }
 
 type Packages = List<Asks> where it.size <= 12
+
+// Few of those steps reschedule a planting that's part of a chain of swaps. Here each swap fits and
+// is in season when it's approved, and is followed by a move.
+test "rescheduling agrees with a plain list of plants through chains of swaps" (rounds: Rounds) {
+  set_time_limit(5m)
+  with_server(() => {
+    var world = new_world()
+    world.lift_quota(:aster)
+    for round in rounds {
+      for kind in Kind.all { world.correct_species(kind, :small, :all_year) }
+      world.take_step(:ask_and_approve(round.ask))
+      world.correct_species(round.ask.kind, :small, round.season)
+      world.change(:reschedule(round.pick, round.when))
+      world.expect_same_warranties()
+      world.expect_same_requests()
+    }
+  })
+}
+
+data Round { ask: Ask, season: Season, pick: u8, when: When }
+type Rounds = List<Round> where it.size <= 10

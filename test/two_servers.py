@@ -218,6 +218,33 @@ def race_packages():
     assert project.covered()[0]["plants"] == 150
 
 
+def race_to_reschedule():
+    """Each of 60 plantings is rescheduled twice as a swap of it is approved."""
+    project = Project("rain")
+    bed = project.add("/beds", name="Border", spacing_cm=60)
+    aster, sedge = project.add_species("Aster"), project.add_species("Sedge")
+    date = {"planted_on": NEXT_SPRING}
+    later = [datetime.date(TODAY.year + 1, month, 1) for month in [6, 7]]
+
+    with ThreadPoolExecutor(3) as pool:
+        for turn in range(60):
+            asters = project.add("/plantings", bed_id=bed, species_id=aster, quantity=10, **date)
+            request = project.add("/requests", planting_id=asters, species_id=sedge, quantity=4, **date)
+            calls = [(f"/plantings/{asters}/reschedule", {"planted_on": str(day)}) for day in later]
+            calls.append((f"/requests/{request}/approve", None))
+
+            def send(place):
+                path, body = calls[(turn + place) % 3]
+                return ok(project.tokens["designer"], "POST", project.path + path, body, place % 2)
+
+            list(pool.map(send, range(3)))
+            left, sedges = project.covered()[-2:]
+            ends = {str(day): str(years_after(day, 1)) for day in later}
+            assert (left["plants"], left["ends_on"]) == (6, ends[left["planted_on"]]), left
+            assert (sedges["plants"], sedges["planted_on"]) == (4, NEXT_SPRING), sedges
+            assert sedges["ends_on"] in ends.values() and sedges["ends_on"] >= left["ends_on"], sedges
+
+
 def race_a_new_token():
     """A stolen token adds plantings from 24 connections, until the admin replaces it."""
     project = Project("theft")
@@ -262,6 +289,27 @@ def swap_the_largest_planting_many_times():
     assert (item["original_id"], item["original_species"]) == (first, name), item
     assert item["ends_on"] == str(years_after(latest, 100)), item
     assert len(project.send("owner", "GET", "/requests")["items"]) == 100
+
+
+def reschedule_a_much_replaced_planting():
+    """The cover of 1,000 replacements follows it, through 200 chains of five swaps."""
+    project = Project("slip", warranty_months=1200)
+    bed = project.add("/beds", name="Border", spacing_cm=60)
+    species = [project.add_species(name) for name in ["Aster", "Sedge"]]
+    date = {"planted_on": NEXT_SPRING}
+    first = project.add("/plantings", bed_id=bed, species_id=species[0], quantity=1_000_000, **date)
+    plantings = [first] * 200
+    for turn in range(1, 6):
+        swap = {"species_id": species[turn % 2], "quantity": 5_000, **date}
+        package = project.add("/packages", swaps=[{"planting_id": p, **swap} for p in plantings])
+        approved = project.send("designer", "POST", f"/packages/{package}/approve")
+        plantings = [each["replacement_id"] for each in approved["requests"]]
+
+    latest, began = years_after(TODAY, 5), time.monotonic()
+    project.send("designer", "POST", f"/plantings/{first}/reschedule", {"planted_on": str(latest)})
+    assert time.monotonic() - began < 5, "rescheduling was slow"
+    shown = [(item["planting_id"], item["planted_on"], item["ends_on"]) for item in project.covered()]
+    assert shown == [(each, NEXT_SPRING, str(years_after(latest, 100))) for each in plantings]
 
 
 def decide_the_largest_package():
@@ -318,8 +366,10 @@ if __name__ == "__main__":
         race_to_decide()
         race_to_delete()
         race_packages()
+        race_to_reschedule()
         race_a_new_token()
         swap_the_largest_planting_many_times()
+        reschedule_a_much_replaced_planting()
         decide_the_largest_package()
     finally:
         for server in servers:
