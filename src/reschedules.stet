@@ -21,6 +21,16 @@ pub fn add_routes(edit router: http.Router<Identity>) {
 data NewDate is Json { planted_on: Date }
 
 fn reschedule(designer: Designer, edit tx: Tx, id: Int, new: NewDate) -> Planting {
+  // It only saves the date that was sent, for the planting that was named, if nothing is in the
+  // way.
+  claim before save(_, _, saved_id, move) {
+    saved_id == id and move.to == new.planted_on and move.obstacle() is none
+  }
+
+  // It has no way to write to a request or a package.
+  claim never uses access.Designer.requests
+  claim never uses access.Designer.packages
+
   to = plantings.check_date(new.planted_on, Clock.now())
   member = designer.member
   planting = plantings.show_planting(member, edit tx, id)
@@ -60,6 +70,13 @@ fn refusal(obstacle: Obstacle) -> error.Error {
 }
 
 fn save(designer: Designer, edit tx: Tx, id: Int, move: Move) -> Planting {
+  // The warranty moves once, to the end that the rules gave it.
+  claim before warranties.move_end(_, _, planting_id, ends_on) {
+    planting_id == id and ends_on == move.covered_through()
+  }
+
+  claim if succeeds { warranties.move_end.calls.size == 1 }
+
   warranties.move_end(designer, edit tx, id, move.covered_through())
   row.required(
     tx.execute_one<Planting>(
