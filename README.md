@@ -4,7 +4,8 @@ An HTTP service on Postgres. When a nursery runs out of a plant, the contractor 
 species, and a designer approves or rejects it. An approval has to be in season, fit the bed's
 spacing and keep the project's native quotas. The warranty then moves to the replacement, and the
 owner can see what's covered and what it replaced. Several swaps can be sent as a package, which is
-decided as one. NOTES.md has the finer rules.
+decided as one. If the work slips, a designer reschedules the planting, and its warranty moves with
+it. NOTES.md has the finer rules.
 
 ## Running it
 
@@ -17,8 +18,8 @@ http://127.0.0.1:8080:
 `stet release` builds the program into out/. It reads `DATABASE_URL`, `ADMIN_TOKEN`, `HOST`, `PORT`
 and `HOSTS` (the names that it answers to). Several copies can share one database.
 
-In another shell with the same `ADMIN_TOKEN`, this takes a new database through one swap, and then
-a package:
+In another shell with the same `ADMIN_TOKEN`, this takes a new database through one swap, a
+package and a change of date:
 
 ```sh
 api() { curl -s -X "$2" "127.0.0.1:8080$3" -H "Authorization: Bearer $1" ${4:+--json "$4"}; echo; }
@@ -53,6 +54,9 @@ api $contractor POST $p/packages '{"note": "Trade places", "swaps": [
   {"planting_id": 2, "species_id": 1, "quantity": 3, "planted_on": "'$year'-04-20"}]}'
 api $designer GET $p/packages/1    # no obstacles, and 6 asters before and after
 api $designer POST $p/packages/1/approve
+
+api $designer POST $p/plantings/2/reschedule '{"planted_on": "'$year'-04-18"}'
+api $owner GET $p/warranties    # planting 2's sedge is covered for a year from April 18
 ```
 
 ## Routes
@@ -72,6 +76,7 @@ Send a token as `Authorization: Bearer …`. A project's members can read all of
 | `POST …/species`, `PUT …/species/:id` | designer | `name`, `season_start` and `season_end` (MM-DD), `spread_cm` |
 | `POST …/beds`, `PUT …/beds/:id` | designer | `name`, `spacing_cm` |
 | `POST …/plantings`, `DELETE …/plantings/:id` | designer | `bed_id`, `species_id`, `quantity`, `planted_on` |
+| `POST …/plantings/:id/reschedule` | designer | `planted_on` |
 | `PUT`, `DELETE …/quotas/:species_id` | designer | `minimum` |
 | `POST …/requests` | contractor | `planting_id`, `species_id`, `quantity`, `planted_on`, and an optional `note` |
 | `GET …/requests`, `…/requests/:id` | member | `?status=` `pending`, `approved`, `rejected` or `withdrawn` |
@@ -88,7 +93,7 @@ A list has up to 100 `items`. If it has a `next`, pass that as `?after=`.
 
 A write that succeeded isn't done again if it's resent within a day with the same `Idempotency-Key`
 header. It gets its first reply, or 409 `already_done` if the row has since been deleted or the
-caller has left the project, or if that reply was over 1 MiB (see NOTES.md). A write that was refused
+caller has left the project, or if that reply was over 1 MiB. A write that was refused
 saved nothing, so it's judged afresh: a blocked approval can succeed under the same key once its
 obstacle has gone. A different write under a key that has succeeded gets 409 `key_reused`. A call for
 a new token ignores the key.
@@ -104,6 +109,21 @@ UTC's, and five years from February 29 is February 28. A designer's own planting
 Deleting a planting takes it out of the warranties and its quota's count. It gets 409 `in_use` if a
 pending or approved request names the planting, or an approval made it, and 409 if a quota needs it.
 Its rejected and withdrawn requests stay as they were, with the same `planting_id`.
+
+### Rescheduling
+
+A designer can give any planting another date, as often as needed, and gets the planting back. Its
+warranty then runs for the project's term from that date, so it may leave the owner's list or come
+back to it. Counts stay as they are, and requests and packages keep the dates that were asked for. A
+date that would be refused for a new planting gets the same 400.
+
+The rules for swaps still hold (see the open questions in NOTES.md):
+- A replacement can't be moved out of its season, or over five years from the day of its approval.
+  That gets 409, with the `code` `out_of_season` or `date_too_far`. It may always keep its date, unless
+  that gets the 400.
+- A replacement's cover never ends before that of the planting that it replaced. So moving it earlier
+  shortens its cover no further than that. Moving the replaced planting later extends the cover of any
+  replacement down its chain that would end sooner, and leaves their planting dates alone.
 
 ### Packages
 
@@ -158,6 +178,16 @@ can't be edited, so its author withdraws it and sends another.
 - The time is the clock's during the approval, and the term is the project's. Gathering the requests,
   their other facts and the quotas is only tested. So is showing the obstacles and the `quotas`.
 
+**Rescheduling,** for the facts that it's given (src/reschedule_rules.stet and src/reschedules.stet):
+- Of the dates that a new planting could have, one is refused exactly when it's another date for a
+  replacement, and is out of season or over five years from the approval.
+- The cover ends a full term after the new date, or when the replaced planting's does, whichever is
+  later.
+- It only goes on to save the date that was sent, for the planting that was named, with no obstacle.
+  The warranty is then moved once, to that end. It never takes requests or packages to write to.
+- Gathering the facts, the refusal's `code`, extending the cover down a chain and leaving the counts
+  alone are only tested.
+
 **Who writes** (src/access.stet and src/main.stet):
 - A route that takes a `Designer` or a `Contractor` only admits a member in that role. Finding a
   caller's membership and role, and that each route takes the right kind of caller, are only tested.
@@ -174,10 +204,10 @@ written to, or that it makes writes take turns. The claims about writes cover `O
 ### Checked by the database at every commit
 These hold whichever route writes (src/database.stet). A test sends a write that breaks each.
 - Each quota is met.
-- A replacement is in season and fits its bed when it's added, and is dated within five years of its
-  request's `decided_at`.
+- A replacement fits its bed and has its request's date when it's added. Then, and whenever its date
+  changes, it's in season and within five years of its request's `decided_at`.
 - Each replacement has an approved request, and each approved request has a replacement with its
-  species, quantity and date, in place of the planting that it named.
+  species and quantity, in place of the planting that it named.
 - A replacement has the bed and the original of the planting that it replaced, and cover that's no
   shorter.
 - Each planting has a warranty, and has lost exactly the plants of its approved requests.
@@ -193,11 +223,14 @@ These hold whichever route writes (src/database.stet). A test sends a write that
 - **Packages in races.** An approval meets a lone request's, another package's, its own repeat, a
   raised quota, a rejection, a withdrawal and a reader, and sending one meets a deletion. Packages and
   lone requests also race for a quota on two real servers, which time the largest package too.
+- **Rescheduling in races.** It meets another, a request's or a package's approval, a deletion and a
+  reader. It races itself and approvals on two real servers, which also time a planting with 1,000
+  replacements.
 - **Inputs:** the limit on a designer's planting date, and a NUL in each text field of each route.
-- **Faults and repeats:** crashes and lost replies during a request's or a package's approval, and
-  idempotency keys.
+- **Faults and repeats:** crashes and lost replies during a request's or a package's approval or a
+  rescheduling, and idempotency keys.
 - **What members are shown:** the owner's list, quotas' counts and requests' statuses and plantings,
-  against a plant-by-plant model. Its steps approve, reject and withdraw requests and packages, add and
-  delete plantings, set and lift quotas, correct species and beds, and let warranties end.
+  against a plant-by-plant model. Its steps approve, reject and withdraw requests and packages, add,
+  reschedule and delete plantings, set and lift quotas, correct species and beds, and let warranties end.
 - **Sign-in, and who may see and change what.** An outsider gets the same replies whichever of two
   sets of data a project holds. Both have as many rows, since ids do show that (see NOTES.md).
