@@ -148,58 +148,65 @@ can't be edited, so its author withdraws it and sends another.
 ## How the rules are checked
 
 ### Proved
-**A lone request's decision,** for the facts that it's given (src/swaps.stet):
+The rules below are proved for the facts that they're given. Two gaps apply to all of them:
+- **The proofs stop at SQL.** That the right rows are read and written isn't proved. That includes
+  counting a quota's plants, and saving a swap, a date or a warranty on the right planting.
+- **A route may still end in an error.** That a call which the rules allow goes through is only
+  tested. So are each reply's status and wording.
+
+**A lone request** (src/swaps.stet):
 - A swap is allowed exactly when its date is in season and within five years of today, its spread is
   within the spacing, the planting has enough plants left, and the replaced species stays at or above
-  its minimum. Each of those that fails is listed as an obstacle. Seasons that run over New Year are
-  included.
+  its minimum. Each of those that fails is listed as an obstacle. Seasons may run over New Year.
 - The plants left in place and their replacements add up to what was there.
 - The replacement's warranty ends a full term after its planting date, or when the old one would
   have, whichever is later. So a swap adds no cover past the month that's five years and a term away.
 
-**The approval around it** (src/requests.stet and src/approvals.stet):
-- The facts are the request's own quantity and date, the clock's time during the approval, and the
-  answers to lookups of the species that's asked for, of the replaced planting with its bed, quota
-  and warranty, and of the project's term.
-- Only a request that was read as pending and in no package is carried out, and with the swap that was
-  allowed for it. An approval that doesn't end in an error is blocked if it has an obstacle, and
-  otherwise is carried out once, recording one warranty with that swap's end date.
-- A blocked approval has the code of each of that request's obstacles, and no other. Their messages,
-  and turning them into a 409, are only tested.
+**Approving it** (src/requests.stet and src/approvals.stet):
+- A request is judged at the time of its approval, by its own quantity and date. The other facts are
+  those looked up for the new species, the project's term, and the replaced planting with its bed,
+  quota and warranty.
+- Only a request that was read as pending, and in no package, is carried out.
+- With no obstacle, it's carried out once, and one warranty is recorded with the end given above.
+  Otherwise it isn't carried out, and the refusal has the code of each obstacle, and no other.
 
-**A package,** for the facts that it's given (src/package_rules.stet and src/approvals.stet):
+**A package** (src/package_rules.stet and src/approvals.stet):
 - Each request has exactly the obstacles that "Packages" describes above, and the package is allowed
   exactly when none has any.
 - An allowed package takes no native below its minimum. The plants left in each planting and all that
   replace them add up to what was there. Each replacement is in season, fits its bed, is within five
   years, and is covered for a full term or as long as the old plants, whichever ends later.
-- Only a package that was read as pending is carried out. An approval that doesn't end in an error
-  carries out none of the requests that it read if there's an obstacle, and otherwise each one once.
-- The time is the clock's during the approval, and the term is the project's. Gathering the requests,
-  their other facts and the quotas is only tested. So is showing the obstacles and the `quotas`.
+- Only a package that was read as pending is carried out. If there's an obstacle, none of its requests
+  is, and otherwise each is carried out once.
+- It's judged at the time of its approval, and by the project's term.
 
-**Rescheduling,** for the facts that it's given (src/reschedule_rules.stet and src/reschedules.stet):
-- Of the dates that a new planting could have, one is refused exactly when it's another date for a
-  replacement, and is out of season or over five years from the approval.
-- The cover ends a full term after the new date, or when the replaced planting's does, whichever is
-  later.
-- It only goes on to save the date that was sent, for the planting that was named, with no obstacle.
-  The warranty is then moved once, to that end. It never takes requests or packages to write to.
-- Gathering the facts, the refusal's `code`, extending the cover down a chain and leaving the counts
-  alone are only tested.
+Finding a package's requests, their other facts and the quotas is only tested. So is showing its
+obstacles and its `quotas`.
+
+**Rescheduling** (src/reschedule_rules.stet and src/reschedules.stet):
+- A move is blocked exactly when it gives a replacement another date, and that date is out of season
+  or over five years from its approval.
+- No blocked move is passed on to be saved, and nor is any date or planting but the one that was sent.
+- The new cover is worked out as a full term from the new date. A replacement's ends with that of the
+  planting it replaced, if that's later.
+
+The rest is only tested: that a 200 means the date and that cover were saved, that the cover is
+extended down a chain of swaps, and that counts don't change. So are finding the term, the season, the
+day of approval and the replaced planting's cover, choosing a refusal's `code`, and the 400 for a date
+over five years ahead. That no request or package changes is tested too, and the compiler checks that
+rescheduling doesn't use a designer's access to write to them.
 
 **Who writes** (src/access.stet and src/main.stet):
-- A route that takes a `Designer` or a `Contractor` only admits a member in that role. Finding a
-  caller's membership and role, and that each route takes the right kind of caller, are only tested.
-- Every route that gets a project's rows to write to has first asked for a project's lock in the same
-  transaction, or created a project there.
+- The check for a designer only admits a member in that role, and so does the one for a contractor.
+- Before any route writes to a project, it has asked for a project's lock or created a project, in
+  the same transaction.
 - That transaction has also read a stored token, and found it to be the one that the caller signed
-  in with. That the token then can't be replaced until the commit is only tested.
+  in with.
 
-The proofs stop at SQL. They don't show which rows a statement reads or writes, so counting a quota's
-plants and saving a swap aren't proved. Nor is it proved that the lock is that of the project being
-written to, or that it makes writes take turns. The claims about writes cover `OfTenant` and
-`OfAuthor` tables, as all of a project's are. A table of another kind would need its own.
+Finding a caller's membership and role is only tested, as is that each route uses the right check. So
+is that the lock is the right project's and makes writes take turns, and that the token can't be
+replaced until the write is saved. The claims about writes cover the two kinds of table that a project
+has today, `OfTenant` and `OfAuthor`. Another kind would need its own.
 
 ### Checked by the database at every commit
 These hold whichever route writes (src/database.stet). A test sends a write that breaks each.
