@@ -49,3 +49,54 @@ All on the built program and Postgres, with scripts that aren't committed.
   not at all, and was done just once after a retry under its key.
 - **Size:** with 5,000 replacements, approving 200 swaps took about 1 s, and rescheduling 0.6 s. In a
   project that had just outgrown 300 small ones, five such approvals in a row went from 1.2 to 3.3 s.
+
+## 2027-01-06, at 467b96a
+
+A second review of the same code, where the first didn't look. I found two more minor bugs of the kind
+above. In neither is anything done twice or lost.
+
+### Bugs
+1. **Adding a member, resent after they were removed, gets 204 as if they were a member** (minor).
+   - Input: a designer sends `PUT …/members/:carl` with `Idempotency-Key: m`, then
+     `DELETE …/members/:carl`, and then the first call again under its key.
+   - Right answer: 409 `already_done`, which README.md promises "if the row has since been deleted".
+   - What it did: 204. Carl still got 404 for the project.
+2. **Creating a project, resent after its creator was removed, gets 201 and the project** (minor).
+   - Input: Dana sends `POST /projects` with `Idempotency-Key: p`, and adds another designer, who
+     removes her. She sends the first call again under its key.
+   - Right answer: 409 `already_done`, which README.md promises if "the caller has left the project".
+     Every other route that writes to a project does answer so.
+   - What it did: 201, with her first reply. That told her nothing new, but the project got 404 when
+     she fetched it, and wasn't in her list.
+
+### For the owner to decide
+1. **Restoring a backup brings a replaced token back.** I took a `pg_dump`, replaced a designer's
+   token, and restored the dump. The old token then approved a package, and the new one got 401. So a
+   token that was replaced because it was stolen works again, and README.md doesn't warn of it. The
+   step that ends sessions after a restore (`stet doc SQL-OPERATIONS.backups`) doesn't apply here,
+   since there's no `st_origin` table. Should a restore end every token, to keep NOTES.md's rule 7?
+2. **An approval ignores its body.** Approving a request for 4 plants with `{"quantity": 2}` gets 200
+   and replaces all 4, for good. README.md gives that route no body. Should one get 400?
+
+### What I tried
+All on the built program and Postgres, with scripts that aren't committed.
+- **Upgrades:** data saved by the first version (f58c9eb), with approvals for 1927 and 2072, a species
+  that was corrected afterward, a pending request and a key. It read the same after the migrations,
+  and could be decided, rescheduled and deleted. Three versions then shared the database. The oldest
+  couldn't decide a package's request alone: it got 500, and changed nothing.
+- **A failing database link:** 364 cut connections while 200 packages were sent and approved under a
+  quota with room for 150. The calls got 503, or 500 seven times. After retries under their keys, each
+  package was saved once, and exactly 150 were approved. When one server froze during an approval,
+  another finished the retry in 4.5 s, and it was done once.
+- **Backups and time zones:** a restored project read the same, and still refused a quota above its
+  count. With the server and the database's role at UTC+14, days were still UTC's.
+- **Members and repeats:** 25 removals of a designer among 40 of their writes, none of which was saved
+  afterward. Every write resent after leaving the project, and keys resent after rejoining, with a new
+  token and in another project.
+- **Input:** encoded ids, odd seasons, numbers and keys, names such as Straße and STRASSE, an indented
+  package of 200 swaps with the longest note, and paging through 231 projects and 440 accounts.
+- **Size:** with 10,000 plantings of one native, approving 200 swaps took 0.8 s. Rescheduling the start
+  of a chain of 1,500 swaps took 0.2 to 6 s. **One bed's warranties can be slow in a new, large
+  project.** Beside 90 projects of 1,000 plantings, in a new one with 100 beds, `?bed_id=` took 0.7 s
+  at 2,000 plantings, nearly 3 s at 4,000, and either 9 s or 0.01 s at 8,000. In another database it
+  kept taking 3 s or more at 2,800, until `analyze` brought it to 0.01 s. I don't count seconds as a bug.
