@@ -1,6 +1,7 @@
 import sql
 import server/scenarios
 import server/test_db
+import ./main
 import ./scenes { Garden, new_garden, set_clock, species_body, turn, with_server }
 
 with scenarios
@@ -282,4 +283,62 @@ fn save_rejection(last_id: Int, by: Str, delay: Duration, reason: Str) {
       where id <= {last_id}
       """))
   }
+}
+
+// ## Upgrades
+
+// The migrations that had run while a replacement's cover could only be extended.
+const steps_before_exact_cover = 33
+
+// Two chains as they were left then, after their first plantings had gone to 2031 and back. The
+// second has a branch, and terms that end with a short month. It's one statement, since the rules
+// are checked after each.
+const chains_with_stuck_cover: Sql = """
+  do $$ begin
+  insert into account values ('olga', 'Olga', 'owner', sha256('the-token-that-olga-had-before'));
+  insert into project (id, name, warranty_months)
+    values ('tenant:garden', 'Garden', 12), ('tenant:park', 'Park', 18);
+  insert into st_seat (tenant, who, role) select id, 'olga', 'owner' from project;
+  insert into bed values (1, 'tenant:garden', 'Border', 60), (2, 'tenant:park', 'Pond', 60);
+  insert into species select bed.id * 10 + n, project_id, kind, kind, '01-01', '12-31', 40
+    from bed, unnest(array['Aster', 'Sedge', 'Fern']) with ordinality kinds (kind, n);
+  insert into planting values
+    (1, 'tenant:garden', 1, 11, '2027-04-01', 10, 6, null, null),
+    (2, 'tenant:garden', 1, 12, '2027-04-15', 4, 2, 1, 1),
+    (3, 'tenant:garden', 1, 13, '2027-05-01', 2, 2, 2, 1),
+    (4, 'tenant:park', 2, 21, '2027-04-01', 10, 5, null, null),
+    (5, 'tenant:park', 2, 22, '2027-08-31', 4, 2, 4, 4),
+    (6, 'tenant:park', 2, 23, '2027-05-01', 2, 2, 5, 4),
+    (7, 'tenant:park', 2, 23, '2026-01-01', 1, 1, 4, 4);
+  insert into warranty select project_id, id,
+      case id when 1 then date '2028-04-01' when 4 then date '2028-10-01'
+        else case bed_id when 1 then date '2032-04-01' else date '2032-10-01' end end
+    from planting;
+  insert into request (project_id, planting_id, species_id, quantity, planted_on, requested_by,
+      status, decided_by, decided_at, replacement_id)
+    select project_id, replaced_id, species_id, quantity, planted_on, 'carl', 'approved', 'dana',
+      now(), id
+    from planting where replaced_id is not null;
+  end $$
+  """
+
+test "cover that an older version left wrong is put right at the start" {
+  test_db.run(
+    main.main,
+    Migrations.steps[..steps_before_exact_cover],
+    settings: ["ADMIN_TOKEN={scenes.admin_token}"],
+    inserts: [chains_with_stuck_cover],
+    () => {
+      olga = scenes.with_token("olga", "the-token-that-olga-had-before")
+      for (project, ends) in [
+        ("garden", "2028-04-01 2028-04-15 2028-05-01"),
+        ("park", "2028-10-01 2029-02-28 2029-02-28 2028-10-01"),
+      ] {
+        listed = olga.get("/projects/tenant:{project}/warranties")
+        shown =
+          List.filled_by(listed.int_at("items.size"), i => listed.text_at("items.{i}.ends_on"))
+        expect shown.join(" ") == ends
+      }
+    },
+  )
 }

@@ -233,9 +233,9 @@ test "a replaced planting that's rescheduled later leaves none of its chain with
       (sedges, "2027-05-01", ["2028-05-01", "2028-05-01", "2028-09-01"]),
       (asters, "2027-07-01", ["2028-07-01", "2028-07-01", "2028-09-01"]),
 
-      // Moving it back changes no other planting. Each gets its own term again in its turn.
-      (asters, "2027-04-01", ["2028-07-01", "2028-07-01", "2028-09-01"]),
-      (sedges, "2027-04-15", ["2028-04-15", "2028-07-01", "2028-09-01"]),
+      // Moving each back undoes just what moving it did.
+      (asters, "2027-04-01", ["2028-05-01", "2028-05-01", "2028-09-01"]),
+      (sedges, "2027-04-15", ["2028-04-15", "2028-04-20", "2028-09-01"]),
       (ferns, "2027-04-20", ["2028-04-15", "2028-04-20", "2028-09-01"]),
     ]
 
@@ -249,6 +249,77 @@ test "a replaced planting that's rescheduled later leaves none of its chain with
       ]
       expect dates_shown(site)[2..] == dates[2..]
     }
+  })
+}
+
+// ## Correcting a date
+
+// Four of the asters become sedges, and two of those become ferns. Returns the sedges' id.
+fn swap_twice(natives: Natives) -> Int {
+  sedges = swap(natives.site, natives.asters, natives.sedge, 4, "2027-04-15")
+  _ = swap(natives.site, sedges, natives.fern, 2, "2027-05-01")
+  sedges
+}
+
+// `ends` are those of the asters, the sedges and the ferns that `swap_twice` leaves.
+fn expect_move(site: Site, planting: Int, date: Str, ends: [Str]) {
+  expect site.reschedule(planting, date).status() == 200
+  expect site.covered() == [
+    "6 Aster in Sun to {ends[0]}",
+    ferns_as_entered,
+    "2 Sedge in Sun to {ends[1]}",
+    "2 Fern in Sun to {ends[2]}",
+  ]
+}
+
+test "a mistyped year that's corrected leaves no cover behind, all down the chain" {
+  with_beds(natives => {
+    (site, asters, _) = (natives.site, natives.asters, swap_twice(natives))
+    for (date, ends) in [
+      ("2031-04-01", ["2032-04-01", "2032-04-01", "2032-04-01"]),
+      ("2027-04-20", ["2028-04-20", "2028-04-20", "2028-05-01"]),
+      ("2027-04-01", ["2028-04-01", "2028-04-15", "2028-05-01"]),
+    ] {
+      expect_move(site, asters, date, ends)
+      expect dates_shown(site)[2..] == ["2027-04-15", "2027-05-01"]
+    }
+  })
+}
+
+test "a replacement's own date holds up the cover below it, until that date moves" {
+  with_beds(natives => {
+    (site, asters, sedges) = (natives.site, natives.asters, swap_twice(natives))
+    expect_move(site, sedges, "2029-06-01", ["2028-04-01", "2030-06-01", "2030-06-01"])
+    expect_move(site, asters, "2031-04-01", ["2032-04-01", "2032-04-01", "2032-04-01"])
+    expect_move(site, asters, "2027-04-01", ["2028-04-01", "2030-06-01", "2030-06-01"])
+    expect_move(site, sedges, "2027-03-01", ["2028-04-01", "2028-04-01", "2028-05-01"])
+  })
+}
+
+test "a year that was mistyped before a package was approved can be corrected after it" {
+  with_server(() => {
+    garden = scenes.new_garden()
+    site = garden.site
+    expect site.designer.delete("{site.path}/plantings/{garden.asters}").status() == 204
+    asters = site.plant(garden.bed, garden.aster, 10, "2031-04-01")
+    _ = site.approve(site.ask_together([scenes.turn(10, asters, garden.sedge)]))
+    expect site.covered() == ["10 Sedge in Border to 2032-04-01"]
+
+    expect site.reschedule(asters, "2027-04-01").status() == 200
+    expect site.covered() == ["10 Sedge in Border to 2028-04-15"]
+  })
+}
+
+test "cover that a mistyped year brought back ends again when that's corrected" {
+  with_server(() => {
+    site = scenes.new_site()
+    asters = site.plant(site.add_bed(), site.add_species("Aster"), 10, "2023-04-01")
+    _ = swap(site, asters, site.add_species("Sedge"), 4, "2023-04-15")
+    expect site.reschedule(asters, "2027-04-01").status() == 200
+    expect site.covered() == ["6 Aster in Border to 2028-04-01", "4 Sedge in Border to 2028-04-01"]
+
+    expect site.reschedule(asters, "2023-04-01").status() == 200
+    expect site.covered() == []
   })
 }
 

@@ -8,7 +8,7 @@ import server/test_db
 import ./database
 import ./main
 
-const admin_token: Str = "the-admin-token-for-tests"
+pub const admin_token: Str = "the-admin-token-for-tests"
 
 pub fn with_server(scene: fn()) {
   test_db.run(main.main, database.Migrations.steps, settings: ["ADMIN_TOKEN={admin_token}"], scene)
@@ -19,7 +19,7 @@ pub fn set_clock(to: Str) {
   move_clock((time.parse(to) else panic("a bad time")) - Clock.now())
 }
 
-fn with_token(name: Str, token: Str) -> TestClient {
+pub fn with_token(name: Str, token: Str) -> TestClient {
   as_user(name).with_header("authorization", "Bearer {token}")
 }
 
