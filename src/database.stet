@@ -343,5 +343,20 @@ pub Migrations is db.Schema {
         """,
     ).ignorable(),
     db_rules.drop("replacement_is_as_requested").ignorable(),
+
+    // This also stops an older build, which would leave a chain's cover behind.
+    db_rules.always(
+      "warranty_follows_its_dates",
+      "warranty",
+      """
+        ends_on = (select greatest(replaced.ends_on,
+            (planting.planted_on + make_interval(months => project.warranty_months))::date)
+          from planting
+          join project on project.id = planting.project_id
+          left join warranty replaced on replaced.project_id = planting.project_id
+            and replaced.planting_id = planting.replaced_id
+          where planting.project_id = warranty.project_id and planting.id = warranty.planting_id)
+        """,
+    ).ignorable(),
   ]
 }

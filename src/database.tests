@@ -133,8 +133,15 @@ test "the database takes a replacement only within five years of the day of its 
   })
 }
 
+// Its cover moves with it, and ends no sooner than the asters'.
 fn move_replacement(to: Str) -> sql.Statement {
-  "update planting set planted_on = {to}::date where replaced_id is not null"
+  """
+    with moved as (
+      update planting set planted_on = {to}::date where replaced_id is not null returning id
+    )
+    update warranty set ends_on = greatest({to}::date + interval '1 year', date '2028-04-01')
+    where planting_id in (select id from moved)
+    """
 }
 
 test "the database lets a replacement move only within its season" {
@@ -211,7 +218,27 @@ test "the database refuses a replacement in another bed, or with less cover" {
     pond = garden.site.add_bed("Pond")
     expect_approval_refused("replacement_keeps_bed_and_original", Saved { bed_id: pond })
     expect_approval_refused("replacement_keeps_its_cover", Saved { ends_on: "2028-03-31" })
-    expect save_approval(Saved { ends_on: "2028-04-01" }) succeeds
+    expect save_approval(Saved {}) succeeds
+  })
+}
+
+test "the database takes no cover but that which the dates give" {
+  with_pending_request(garden => {
+    rule = "warranty_follows_its_dates"
+    for ends_on in ["2028-04-01", "2028-04-30", "2028-05-02"] {
+      expect_approval_refused(rule, Saved { ends_on })
+    }
+
+    expect save_approval(Saved {}) succeeds
+    expect garden.site.reschedule(garden.asters, "2031-04-01").status() == 200
+    expect_refused(rule, "update warranty set ends_on = ends_on + 1")
+    expect_refused(rule, "update planting set planted_on = '2027-04-01' where id = {garden.asters}")
+
+    // The asters go back with their own cover, and the sedges' is left behind.
+    expect_refused(rule, """
+      with moved as (update planting set planted_on = '2027-04-01' where id = {garden.asters})
+      update warranty set ends_on = '2028-04-01' where planting_id = {garden.asters}
+      """)
   })
 }
 

@@ -80,13 +80,10 @@ data Plant {
   planting: Int,
   plot: Plot,
   kind: Kind,
-  covered_to: Text,
   replaced: Kind? = none,
   original: Kind? = none,
-  past: List<Cover> = [],  // of each plant that stood in its place, oldest first
+  past: List<Int> = [],  // the planting of each plant that stood in its place
 }
-
-data Cover { planting: Int, to: Text }
 
 data Asked {
   path: Text,  // where it's decided, which is its package's if it has one
@@ -107,7 +104,7 @@ data World {
   spacings: List<Width> = Plot.all.map(plot => plot.spacing),
   plants: List<Plant> = [],
   plantings: List<(Int, Kind)> = [],
-  planted_on: Map<Int, Text> = Map(),
+  planted_on: Map<Int, When> = Map(),
   requests: List<Asked> = [],
   quotas: Map<Kind, Int> = Map(),
 }
@@ -171,14 +168,14 @@ fn World.plant(edit self, plot: Plot, kind: Kind, count: Int, when: When) {
   if not is_allowed { return }
 
   planting = reply.int_at("id")
-  @plants.grow_by(count, Plant { planting, plot, kind, covered_to: when.a_year_on })
+  @plants.grow_by(count, Plant { planting, plot, kind })
   @plantings.push((planting, kind))
-  @planted_on[planting] = when.date
+  @planted_on[planting] = when
 }
 
 fn World.reschedule(edit self, index: Int, when: When) {
   (id, kind) = @plantings[index]
-  is_blocked = @planted_on.get(id) != some(when.date) and @requests.any(asked => {
+  is_blocked = @planted_on.get(id) != some(when) and @requests.any(asked => {
     (first, last) = asked.years_allowed
     asked.replacement == id
       and not (@seasons[Int(kind)].months.has(when.month) and first <= when.date <= last)
@@ -186,24 +183,7 @@ fn World.reschedule(edit self, index: Int, when: When) {
 
   status = if when.date > years_from_today(5) { 400 } else if is_blocked { 409 } else { 200 }
   expect @site.reschedule(id, when.date).status() == status
-  if status != 200 { return }
-
-  @planted_on[id] = when.date
-  for edit plant in @plants { plant.restart_cover(id, when.a_year_on) }
-}
-
-// The term starts again for the plant of this planting that stands here, or once did. From then on,
-// none has less cover than the one before it.
-fn Plant.restart_cover(edit self, planting: Int, to: Str) {
-  var covers = @past + [Cover { planting: @planting, to: @covered_to }]
-  at = covers.find_where(cover => cover.planting == planting) else return
-  covers[at].to = to
-  for i in max(at, 1)..covers.size {
-    if covers[i].to < covers[i - 1].to { covers[i].to = copy covers[i - 1].to }
-  }
-
-  @covered_to = (covers.pop() else panic("it has its own")).to
-  @past = covers
+  if status == 200 { @planted_on[id] = when }
 }
 
 fn World.delete_planting(edit self, index: Int) {
@@ -306,9 +286,8 @@ fn World.try_swap(self, edit plants: List<Plant>, asked: Asked, new_id: Int) -> 
     if plant.planting != asked.planting or swapped == ask.count { continue }
     swapped += 1
     if @spreads[Int(ask.kind)].cm > @spacings[Int(plant.plot)].cm { all_fit = false }
-    plant.past.push(Cover { planting: plant.planting, to: plant.covered_to })
+    plant.past.push(plant.planting)
     if plant.original is none { plant.original = plant.kind }
-    if ask.when.a_year_on > plant.covered_to { plant.covered_to = ask.when.a_year_on }
     plant.replaced = plant.kind
     plant.kind = ask.kind
     plant.planting = new_id
@@ -343,7 +322,7 @@ fn World.approve(edit self, index: Int) {
       @requests[i].status = "approved"
       @requests[i].replacement = new_ids[place]
       @requests[i].years_allowed = (years_from_today(-5), years_from_today(5))
-      @planted_on[new_ids[place]] = @requests[i].ask.when.date
+      @planted_on[new_ids[place]] = @requests[i].ask.when
     }
   } else {
     // The server has to refuse it itself, and not leave that to a rule of the database's.
@@ -367,6 +346,16 @@ data Line is json.Json {
   original_species: Text?,
 }
 
+// The model keeps no cover, so it can't depend on a date that was since corrected. It's a year from
+// the latest date of any plant that has stood in this place.
+fn World.covered_to(self, plant: Plant) -> Text {
+  ends = (plant.past + [plant.planting]).map(planting => {
+    copy (@planted_on.get(planting) else panic("each planting has a date")).a_year_on
+  })
+
+  ends.max() else panic("it has its own")
+}
+
 fn World.expect_same_warranties(self) {
   listed = json.decode<Listed>(@site.owner.get("{@site.path}/warranties").body)
   shown = listed.items.flat_map(line => {
@@ -375,14 +364,14 @@ fn World.expect_same_warranties(self) {
   })
 
   today = "{time.date(Clock.now())}"
-  expected = @plants.filter(plant => plant.covered_to >= today).map(plant => {
+  expected = @plants.filter(plant => @covered_to(plant) >= today).map(plant => {
     was = [plant.replaced?.name else "none", plant.original?.name else "none"]
-    "{plant.planting} {plant.kind} {plant.plot} {plant.covered_to} {was}"
+    "{plant.planting} {plant.kind} {plant.plot} {@covered_to(plant)} {was}"
   })
 
   expect shown.sorted() == expected.sorted()
   for line in listed.items {
-    expect @planted_on.get(line.planting_id) == some(line.planted_on)
+    expect @planted_on.get(line.planting_id)?.date == some(line.planted_on)
   }
 }
 
@@ -475,7 +464,7 @@ test "packages agree with a plain list of plants where only the counts matter" (
 type Packages = List<Asks> where it.size <= 12
 
 // Few of those steps reschedule a planting that's part of a chain of swaps. Here each swap fits and
-// is in season when it's approved, and is followed by a move.
+// is in season when it's approved, and is followed by a move and its correction.
 test "rescheduling agrees with a plain list of plants through chains of swaps" (rounds: Rounds) {
   set_time_limit(5m)
   with_server(() => {
@@ -485,12 +474,15 @@ test "rescheduling agrees with a plain list of plants through chains of swaps" (
       for kind in Kind.all { world.correct_species(kind, :small, :all_year) }
       world.take_step(:ask_and_approve(round.ask))
       world.correct_species(round.ask.kind, :small, round.season)
-      world.change(:reschedule(round.pick, round.when))
-      world.expect_same_warranties()
+      for when in [round.mistyped, round.when] {
+        world.change(:reschedule(round.pick, when))
+        world.expect_same_warranties()
+      }
+
       world.expect_same_requests()
     }
   })
 }
 
-data Round { ask: Ask, season: Season, pick: u8, when: When }
+data Round { ask: Ask, season: Season, pick: u8, mistyped: When, when: When }
 type Rounds = List<Round> where it.size <= 10
