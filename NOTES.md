@@ -1,17 +1,7 @@
 # Notes
 
 ## Open questions about the spec
-The ticket for rescheduling allows any date, starts the term again from it, and leaves other plantings
-alone. For a planting that's been part of a swap, that can break rules 1, 5, 8 and 12, so they win.
-- **May a replacement be moved out of its season, or over five years from the day of its approval?**
-  It gets 409 `out_of_season` or `date_too_far`, since it couldn't have been approved for that date.
-  So if it really went in out of season, that date can't be recorded.
-- **May a replacement that's moved earlier have less cover than the planting that it replaced?** It
-  takes the new date, but its cover ends no sooner than that planting's, as at an approval.
-- **When a partly or wholly replaced planting is moved later, should its replacements' cover follow?**
-  Any that would end sooner is extended to the same day, all down the chain, as if the move had come
-  before the swaps. They keep their planting dates. Moving it back doesn't shorten their cover again,
-  so after a mistyped date, reschedule each of them to its own date too, oldest first.
+None.
 
 ## Rules that must always hold
 1. No replacement is approved for a date outside its planting season.
@@ -35,6 +25,8 @@ alone. For a planting that's been part of a swap, that can break rules 1, 5, 8 a
     cover.
 13. Rescheduling is saved whole or not at all, even after a crash or a race.
 14. Rescheduling changes no count of plants, and no request or package.
+15. My cover depends only on the term, the swaps and the planting dates as they now stand, and never
+    on dates that were since corrected.
 
 ## Rules that the owner has settled
 - A quota counts the approved design, whatever its dates, and can't be set above the count. So a
@@ -51,6 +43,9 @@ alone. For a planting that's been part of a swap, that can break rules 1, 5, 8 a
 - A repeat whose first reply was over 1 MiB gets 409 `already_done`, and nothing is done twice.
 - A designer may reschedule a whole planting, as often as needed, and its term then runs from the new
   date. Requests and packages keep the dates that were asked for, and a pending one stays pending.
+- A replacement can't be moved out of its season, or over five years from the day of its approval. So
+  if it really went in out of season, that date can't be recorded.
+- A replacement that's moved earlier keeps the cover of the planting that it replaced.
 - A correction of a species or a bed shows everywhere, the owner's history included, and undoes no
   approval. A renamed species keeps its quota, and a new spread may leave approved plants too wide.
 - Names that only look alike, such as "Red oak" with two spaces, are separate species.

@@ -18,6 +18,9 @@ http://127.0.0.1:8080:
 `stet release` builds the program into out/. It reads `DATABASE_URL`, `ADMIN_TOKEN`, `HOST`, `PORT`
 and `HOSTS` (the names that it answers to). Several copies can share one database.
 
+To upgrade, stop the older copies first. The first start puts right any cover that an older version
+left behind after a corrected date, and fails if one of those saves more meanwhile.
+
 In another shell with the same `ADMIN_TOKEN`, this takes a new database through one swap, a
 package and a change of date:
 
@@ -117,13 +120,13 @@ warranty then runs for the project's term from that date, so it may leave the ow
 back to it. Counts stay as they are, and requests and packages keep the dates that were asked for. A
 date that would be refused for a new planting gets the same 400.
 
-The rules for swaps still hold (see the open questions in NOTES.md):
+The rules for swaps still hold:
 - A replacement can't be moved out of its season, or over five years from the day of its approval.
   That gets 409, with the `code` `out_of_season` or `date_too_far`. It may always keep its date, unless
   that gets the 400.
-- A replacement's cover never ends before that of the planting that it replaced. So moving it earlier
-  shortens its cover no further than that. Moving the replaced planting later extends the cover of any
-  replacement down its chain that would end sooner, and leaves their planting dates alone.
+- A replacement's cover ends a full term after its own date, or when the cover of the planting that it
+  replaced now ends, whichever is later. That holds all down a chain, whichever way a planting moves,
+  so moving one back undoes what moving it did. Other plantings keep their dates.
 
 ### Packages
 
@@ -190,8 +193,8 @@ obstacles and its `quotas`.
 - The new cover is worked out as a full term from the new date. A replacement's ends with that of the
   planting it replaced, if that's later.
 
-The rest is only tested: that a 200 means the date and that cover were saved, that the cover is
-extended down a chain of swaps, and that counts don't change. So are finding the term, the season, the
+The rest is only tested: that a 200 means the date and that cover were saved, that the cover
+follows down a chain of swaps, and that counts don't change. So are finding the term, the season, the
 day of approval and the replaced planting's cover, choosing a refusal's `code`, and the 400 for a date
 over five years ahead. That no request or package changes is tested too, and the compiler checks that
 rescheduling doesn't use a designer's access to write to them.
@@ -218,6 +221,8 @@ These hold whichever route writes (src/database.stet). A test sends a write that
 - A replacement has the bed and the original of the planting that it replaced, and cover that's no
   shorter.
 - Each planting has a warranty, and has lost exactly the plants of its approved requests.
+- Each warranty ends a full term after its planting's date, or with the replaced planting's if that's
+  later.
 - A pending or approved request's planting is in its project, and neither side of a swap is deleted.
 - A decided request or package is never updated.
 - Each of a package's requests has its status, decider, time of decision and reason.
@@ -234,6 +239,7 @@ These hold whichever route writes (src/database.stet). A test sends a write that
   reader. It races itself and approvals on two real servers, which also time a planting with 1,000
   replacements.
 - **Inputs:** the limit on a designer's planting date, and a NUL in each text field of each route.
+- **Upgrades:** putting right the cover that an older version left behind.
 - **Faults and repeats:** crashes and lost replies during a request's or a package's approval or a
   rescheduling, and idempotency keys.
 - **What members are shown:** the owner's list, quotas' counts and requests' statuses and plantings,

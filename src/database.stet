@@ -344,7 +344,26 @@ pub Migrations is db.Schema {
     ).ignorable(),
     db_rules.drop("replacement_is_as_requested").ignorable(),
 
-    // This also stops an older build, which would leave a chain's cover behind.
+    // An older build only ever extended a chain's cover. This puts that right, and the rule after
+    // it stops such a build from doing it again.
+    db.step(
+      "work_out_cover_from_dates",
+      """
+        with recursive chain as (
+          select planting.project_id, planting.id, make_interval(months => warranty_months) as term,
+            (planted_on + make_interval(months => warranty_months))::date as ends_on
+          from planting join project on project.id = planting.project_id
+          where replaced_id is null
+          union all
+          select planting.project_id, planting.id, term,
+            greatest(chain.ends_on, (planted_on + term)::date)
+          from chain
+          join planting on planting.project_id = chain.project_id and replaced_id = chain.id)
+        update warranty set ends_on = chain.ends_on from chain
+        where warranty.project_id = chain.project_id and planting_id = chain.id
+          and warranty.ends_on <> chain.ends_on
+        """,
+    ).ignorable(),
     db_rules.always(
       "warranty_follows_its_dates",
       "warranty",

@@ -30,20 +30,37 @@ pub fn record(designer: Designer, edit tx: Tx, planting_id: Id<Plantings>, ends_
   )
 }
 
-// No swap may shorten the owner's cover. So whatever has replaced some of these plants, through any
-// chain of swaps, is extended to the same day if it would end sooner.
-pub fn move_end(designer: Designer, edit tx: Tx, planting_id: Int, ends_on: Date) {
-  (rows, plantings) = (designer.warranties(), designer.member.plantings())
-  tx.must_change("update {rows} set ends_on = {ends_on} where planting_id = {planting_id}")
-  tx.execute("""
-    update {rows} set ends_on = {ends_on}
-    where ends_on < {ends_on} and planting_id in (
-      with recursive chain as (
-        select planting.id from {plantings} where planting.replaced_id = {planting_id}
-        union all
-        select planting.id from chain join {plantings} on planting.replaced_id = chain.id)
-      select chain.id from chain)
+data Link is Row { id: Int, replaced_id: Int, planted_on: PlantingDate }
+data Warranty is Row { planting_id: Int, ends_on: Date }
+
+// Whatever has replaced some of these plants, through any chain of swaps, has its cover worked out
+// afresh. It ends a full term after its own date, or with that of the plants before it if that's
+// later.
+pub fn move_end(designer: Designer, edit tx: Tx, planting_id: Int, ends_on: Date, months: Months) {
+  // A replacement's id is higher than that of the planting that it replaced, so it comes after it.
+  plantings = designer.member.plantings()
+  relatives = tx.all<Link>("""
+    select id, replaced_id, planted_on from {plantings}
+    where id > {planting_id} and replaced_id is not null and original_id = (
+      select coalesce(moved.original_id, moved.id) from {plantings} moved
+      where moved.id = {planting_id})
+    order by id
     """)
+
+  var ends = Map.of_pairs([(planting_id, ends_on)])
+  for link in relatives {
+    replaced_cover = ends.get(link.replaced_id) else continue  // It's on another branch.
+    ends[link.id] = max(end_of(link.planted_on, months), replaced_cover)
+  }
+
+  _ = tx.insert_all(
+    designer.warranties(),
+    ends.map((id, last_day) => Warranty { planting_id: id, ends_on: last_day }),
+    on_conflict: """
+      (project_id, planting_id) do update set ends_on = excluded.ends_on
+      where warranty.ends_on <> excluded.ends_on
+      """,
+  )
 }
 
 pub fn last_day(member: Member, edit tx: Tx, planting_id: Int) -> Date {

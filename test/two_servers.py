@@ -242,7 +242,7 @@ def race_to_reschedule():
             ends = {str(day): str(years_after(day, 1)) for day in later}
             assert (left["plants"], left["ends_on"]) == (6, ends[left["planted_on"]]), left
             assert (sedges["plants"], sedges["planted_on"]) == (4, NEXT_SPRING), sedges
-            assert sedges["ends_on"] in ends.values() and sedges["ends_on"] >= left["ends_on"], sedges
+            assert sedges["ends_on"] == left["ends_on"], sedges
 
 
 def race_a_new_token():
@@ -292,7 +292,7 @@ def swap_the_largest_planting_many_times():
 
 
 def reschedule_a_much_replaced_planting():
-    """The cover of 1,000 replacements follows it, through 200 chains of five swaps."""
+    """The cover of 1,000 replacements follows it there and back, through 200 chains of five swaps."""
     project = Project("slip", warranty_months=1200)
     bed = project.add("/beds", name="Border", spacing_cm=60)
     species = [project.add_species(name) for name in ["Aster", "Sedge"]]
@@ -305,11 +305,12 @@ def reschedule_a_much_replaced_planting():
         approved = project.send("designer", "POST", f"/packages/{package}/approve")
         plantings = [each["replacement_id"] for each in approved["requests"]]
 
-    latest, began = years_after(TODAY, 5), time.monotonic()
-    project.send("designer", "POST", f"/plantings/{first}/reschedule", {"planted_on": str(latest)})
-    assert time.monotonic() - began < 5, "rescheduling was slow"
-    shown = [(item["planting_id"], item["planted_on"], item["ends_on"]) for item in project.covered()]
-    assert shown == [(each, NEXT_SPRING, str(years_after(latest, 100))) for each in plantings]
+    for day in [years_after(TODAY, 5), datetime.date.fromisoformat(NEXT_SPRING)]:
+        began = time.monotonic()
+        project.send("designer", "POST", f"/plantings/{first}/reschedule", {"planted_on": str(day)})
+        assert time.monotonic() - began < 5, "rescheduling was slow"
+        shown = [(item["planting_id"], item["planted_on"], item["ends_on"]) for item in project.covered()]
+        assert shown == [(each, NEXT_SPRING, str(years_after(day, 100))) for each in plantings]
 
 
 def decide_the_largest_package():
