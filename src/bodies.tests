@@ -1,0 +1,50 @@
+// A write has to use all of its body, or refuse it.
+import server/scenarios
+import server/test_db
+import ./scenes { add_person, admin, new_garden, turn, with_server }
+
+with scenarios
+
+const two: Str = `{"quantity": 2}`
+
+test "an approval or a withdrawal that's sent a body is refused, and decides nothing" {
+  with_server(() => {
+    (garden, outsider) = (new_garden(), add_person("bo", "designer").client)
+    site = garden.site
+    asked = if each(false, true) {
+      site.ask_together([turn(4, garden.asters, garden.sedge)])
+    } else {
+      site.ask(garden.asters, garden.sedge, 4)
+    }
+
+    for body in [two, "nonsense"] {
+      expect site.designer.post("{asked}/approve", body).status() == 400
+    }
+
+    expect site.owner.post("{asked}/approve", two).status() == 403
+    expect outsider.post("{asked}/approve", two).status() == 404
+    expect site.contractor.post("{asked}/withdraw", two).status() == 400
+    expect site.owner.get(asked).text_at("status") == "pending"
+    expect site.designer.post("{asked}/approve", `{}`).status() == 200
+  })
+}
+
+test "a deletion, a new member or a new token that's sent a body is refused" {
+  with_server(() => {
+    garden = new_garden()
+    site = garden.site
+    _ = site.plant(garden.bed, garden.sedge, 5)
+    (bo, cy) = (site.add_member("bo", "contractor"), add_person("cy", "designer"))
+    expect site.set_quota(garden.sedge, 5).status() == 200
+    before = test_db.read_rows()
+
+    for row in ["plantings/{garden.asters}", "quotas/{garden.sedge}", "members/{bo.id}"] {
+      expect site.designer.call("DELETE", "{site.path}/{row}", two).status() == 400
+    }
+
+    expect admin().post("/accounts/{bo.id}/token", two).status() == 400
+    expect site.designer.put("{site.path}/members/{cy.id}", `{"role": "owner"}`).status() == 400
+    expect test_db.read_rows() == before
+    expect bo.client.get(site.path).status() == 200 and cy.client.get(site.path).status() == 404
+  })
+}
