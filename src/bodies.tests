@@ -2,6 +2,7 @@
 import server/scenarios
 import server/test_db
 import ./scenes { add_person, admin, new_garden, turn, with_server }
+import ./writes
 
 with scenarios
 
@@ -46,5 +47,40 @@ test "a deletion, a new member or a new token that's sent a body is refused" {
     expect site.designer.put("{site.path}/members/{cy.id}", `{"role": "owner"}`).status() == 400
     expect test_db.read_rows() == before
     expect bo.client.get(site.path).status() == 200 and cy.client.get(site.path).status() == 404
+  })
+}
+
+// A body that works, with something more wherever it could go, and bodies of other kinds.
+fn with_more(body: Str) -> List<Text> {
+  object = if body.is_empty() { `{}` } else { body }
+  var bodies: List<Text> = ["nonsense", "quantity=2", "null", "2", " ", "[{object}]", "{object} 2"]
+  for at, byte in object.bytes {
+    if byte != '{' { continue }
+    (before, after) = (object[..at + 1], object[at + 1..])
+    if after.starts_with("}") {
+      bodies.push("{before}\"colour\":null{after}")
+    } else {
+      bodies.push("{before}\"colour\":null,{after}")
+
+      // Its first field is there twice.
+      bodies.push("{before}{after.cut(':').0}:1,{after}")
+    }
+  }
+
+  bodies
+}
+
+test "no write succeeds, or saves anything, with more in its body than it takes" {
+  with_server(() => {
+    garden = new_garden()
+    nothing = each("", `{}`, "\{ }\n")
+    for write in writes.every_write(garden) {
+      before = test_db.read_rows()
+      for body in with_more(write.body) { expect write.send(garden, body).status() == 400 }
+      expect test_db.read_rows() == before
+
+      body = if write.body.is_empty() { nothing } else { write.body }
+      expect write.send(garden, body).status() is 200 | 201 | 204
+    }
   })
 }

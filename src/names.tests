@@ -1,10 +1,8 @@
 // Text that people write.
 import json
-import server/scenarios { Reply, TestClient, checkpoint, served_routes }
-import ./scenes {
-  Garden, admin, new_garden, package_body, planting_body, request_body, species_body, turn,
-  with_server,
-}
+import server/scenarios { Reply, checkpoint }
+import ./scenes { new_garden, request_body, species_body, with_server }
+import ./writes
 
 with scenarios
 
@@ -37,61 +35,12 @@ test "a name, a note or a reason with a NUL gets a refusal that says so" {
   })
 }
 
-// A call that works, with every field that its route takes.
-data Sample { client: TestClient, route: Text, body: Text }
-
-fn samples(garden: Garden) -> List<Sample> {
-  (designer, contractor) = (garden.site.designer, garden.site.contractor)
-  bed = `{"name":"Pond","spacing_cm":60}`
-  noted = request_body(garden.asters, garden.sedge, 4).replace("}", `,"note":"Sold out"}`)
-  package = package_body([turn(4, garden.asters, garden.sedge)])
-  [
-    (admin(), "POST /accounts", `{"name":"Bo","role":"owner"}`),
-    (designer, "POST /projects", `{"name":"Park","warranty_months":12}`),
-    (designer, "POST /projects/:project/beds", bed),
-    (designer, "PUT /projects/:project/beds/:id", bed),
-    (designer, "POST /projects/:project/species", species_body("Fern")),
-    (designer, "PUT /projects/:project/species/:id", species_body("Daisy")),
-    (designer, "POST /projects/:project/plantings", planting_body(garden.bed, garden.aster, 1)),
-    (designer, "POST /projects/:project/plantings/:id/reschedule", `{"planted_on":"2027-04-02"}`),
-    (designer, "PUT /projects/:project/quotas/:species_id", `{"minimum":1}`),
-    (contractor, "POST /projects/:project/requests", noted),
-    (designer, "POST /projects/:project/requests/:id/reject", `{"reason":"Too dull"}`),
-    (contractor, "POST /projects/:project/packages", package),
-    (designer, "POST /projects/:project/packages/:id/reject", `{"reason":"Too dull"}`),
-  ].map(((client, route, body)) => Sample { client, route, body })
-}
-
-const routes_with_no_body: List<Text> = [
-  "POST /accounts/:id/token",
-  "PUT /projects/:project/members/:account_id",
-  "POST /projects/:project/requests/:id/approve",
-  "POST /projects/:project/requests/:id/withdraw",
-  "POST /projects/:project/packages/:id/approve",
-  "POST /projects/:project/packages/:id/withdraw",
-]
-
-// It's sent to the first row of each table.
-fn Sample.send(self, garden: Garden, body: Str) -> Reply {
-  (method, pattern) = @route.cut(' ')
-  path = (pattern else panic("a route has a path"))
-    .replace("/projects/:project", garden.site.path)
-    .replace(":species_id", "1")
-    .replace(":id", "1")
-  @client.call(method, path, body)
-}
-
 test "no route passes the database a text that it can't store" {
   with_server(() => {
     garden = new_garden()
-
-    // A route that's added later has to be listed.
-    writes = served_routes().filter(((method, _)) => method is "POST" | "PUT" | "PATCH")
-    expect Set.of(writes.map(((method, pattern)) => "{method} {pattern}"))
-      == Set.of(samples(garden).map(sample => copy sample.route) + routes_with_no_body)
-
+    samples = writes.every_write(garden).filter(sample => not sample.body.is_empty())
     since = checkpoint()
-    for sample in samples(garden) {
+    for sample in samples {
       parsed = json.parse(sample.body)
       for field in parsed.root().entries() {
         text = field.value.as_text() else continue
