@@ -92,6 +92,9 @@ Send a token as `Authorization: Bearer …`. A project's members can read all of
 | `GET …/warranties` | member | `?bed_id=`. Each item has its `bed`, `species`, `plants` and `ends_on`, and a replacement has `replaced_species` and `original_species` |
 | `GET /healthz` | anyone | |
 
+A body with a field that its route doesn't take gets 400, and changes nothing. So does any body but an
+empty one or `{}`, for a write that takes none. An outsider gets 404 first, and the wrong role 403.
+
 A list has up to 100 `items`. If it has a `next`, pass that as `?after=`.
 
 A write that succeeded isn't done again if it's resent within a day with the same `Idempotency-Key`
@@ -238,7 +241,8 @@ These hold whichever route writes (src/database.stet). A test sends a write that
 - **Rescheduling in races.** It meets another, a request's or a package's approval, a deletion and a
   reader. It races itself and approvals on two real servers, which also time a planting with 1,000
   replacements.
-- **Inputs:** the limit on a designer's planting date, and a NUL in each text field of each route.
+- **Inputs:** the limit on a designer's planting date, a NUL in each text field of each route, and
+  a body with more than it takes for each write.
 - **Upgrades:** putting right the cover that an older version left behind.
 - **Faults and repeats:** crashes and lost replies during a request's or a package's approval or a
   rescheduling, and idempotency keys.

@@ -7,6 +7,7 @@ import server/owned
 import server/row
 import server/verbs { Verbs }
 import ./access { Account, Identity, Role }
+import ./bodies { NoBody }
 import ./names { Name }
 
 pub fn add_routes(edit router: http.Router<Identity>) {
@@ -32,7 +33,7 @@ fn add_account(admin: Staff<Identity>, edit tx: Tx, new: NewAccount) -> Created<
 }
 
 // The account's last token stops working.
-fn replace_token(admin: Staff<Identity>, edit tx: Tx, id: Str) -> http.Response {
+fn replace_token(admin: Staff<Identity>, edit tx: Tx, id: Str, _: NoBody) -> http.Response {
   token = auth.new_token()
   tx.must_change(
     "update {access.accounts_for_admin(admin)} set token_hash = {token.hash} where id = {id}"

@@ -8,6 +8,7 @@ import server/row
 import server/row_ids { Id }
 import server/verbs { Verbs }
 import ./access { Designer, Identity, Plantings }
+import ./bodies { NoBody }
 import ./package_rules { Facts }
 import ./packages { ShownPackage }
 import ./plantings { Planting }
@@ -41,7 +42,7 @@ Outcome is http.Reply {
 }
 
 // A blocked request stays pending, since a later swap or a change of design may clear its way.
-fn approve(designer: Designer, edit tx: Tx, id: Int) -> Outcome {
+fn approve(designer: Designer, edit tx: Tx, id: Int, _: NoBody) -> Outcome {
   // Only a pending lone request is carried out, with the swap that the rules allowed for its own
   // facts.
   claim before carry_out(_, _, request, swap) {
@@ -96,7 +97,7 @@ PackageOutcome is http.Reply {
 
 // A quota may be unmet between two of its swaps. Nobody sees that, since they're one transaction,
 // and the database checks its rules at the commit.
-fn approve_package(designer: Designer, edit tx: Tx, id: Int) -> PackageOutcome {
+fn approve_package(designer: Designer, edit tx: Tx, id: Int, _: NoBody) -> PackageOutcome {
   // Only a pending package with no obstacle is carried out. Its requests go in turn, each with a
   // swap that's safe for it.
   claim before carry_out(_, _, request, swap) {

@@ -72,12 +72,19 @@ fn with_more(body: Str) -> List<Text> {
 
 test "no write succeeds, or saves anything, with more in its body than it takes" {
   with_server(() => {
-    garden = new_garden()
+    (garden, outsider) = (new_garden(), add_person("bo", "designer").client)
     nothing = each("", `{}`, "\{ }\n")
     for write in writes.every_write(garden) {
       before = test_db.read_rows()
       for body in with_more(write.body) { expect write.send(garden, body).status() == 400 }
       expect test_db.read_rows() == before
+
+      // Who is calling is judged first.
+      if write.route.contains("…") {
+        for (client, status) in [(garden.site.owner, 403), (outsider, 404)] {
+          expect writes.Write { ..write, client }.send(garden, two).status() == status
+        }
+      }
 
       body = if write.body.is_empty() { nothing } else { write.body }
       expect write.send(garden, body).status() is 200 | 201 | 204

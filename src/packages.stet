@@ -11,6 +11,7 @@ import server/row
 import server/row_ids { Id }
 import server/verbs { Verbs }
 import ./access { Contractor, Designer, Identity, Member, Packages }
+import ./bodies { NoBody }
 import ./package_rules { Facts, Part }
 import ./projects
 import ./quotas
@@ -196,7 +197,7 @@ fn reject(designer: Designer, edit tx: Tx, id: Int, rejection: Rejection) -> Sho
 }
 
 // Another contractor's package gets 404.
-fn withdraw(contractor: Contractor, edit tx: Tx, id: Int) -> ShownPackage {
+fn withdraw(contractor: Contractor, edit tx: Tx, id: Int, _: NoBody) -> ShownPackage {
   _ = find_pending(contractor.member, edit tx, id)
   now = Clock.now()
   tx.must_change("""

@@ -10,6 +10,7 @@ import server/row
 import server/row_ids { Id }
 import server/verbs { Verbs }
 import ./access { Designer, Identity, Member, Plantings }
+import ./bodies { NoBody }
 import ./units { PlantingDate, Quantity }
 import ./beds
 import ./dates
@@ -85,7 +86,7 @@ fn add_planting(designer: Designer, edit tx: Tx, new: NewPlanting) -> Created<Pl
 
 // This is for one that was entered by mistake. Its warranty goes with it, and its rejected and
 // withdrawn requests stay. The database refuses if a quota needs it.
-fn remove_planting(designer: Designer, edit tx: Tx, id: Int) {
+fn remove_planting(designer: Designer, edit tx: Tx, id: Int, _: NoBody) {
   request = tx.one<Int>("""
     select id from {designer.member.requests()}
     where (planting_id = {id} and status in ('pending', 'approved')) or replacement_id = {id}

@@ -9,6 +9,7 @@ import server/row
 import server/row_ids { Id }
 import server/verbs { Verbs }
 import ./access { Account, Designer, Identity, Member, Projects }
+import ./bodies { NoBody }
 import ./names { Name }
 import ./units { Months }
 
@@ -50,7 +51,7 @@ fn list_members(member: Member, edit tx: Tx, paging: owned.Wanted<100>) -> Page<
   tx.page<Account>(member.people(), "name, id", paging.page())
 }
 
-fn add_member(designer: Designer, edit tx: Tx, account_id: Str) {
+fn add_member(designer: Designer, edit tx: Tx, account_id: Str, _: NoBody) {
   role = error.found(designer.role_of(edit tx, account_id))
   tx.execute("""
     insert into {designer.seats()} (who, role) values ({account_id}, {role})
@@ -59,7 +60,7 @@ fn add_member(designer: Designer, edit tx: Tx, account_id: Str) {
 }
 
 // Whoever removes someone is a designer who stays, so a project always has one.
-fn remove_member(designer: Designer, edit tx: Tx, account_id: Str) {
+fn remove_member(designer: Designer, edit tx: Tx, account_id: Str, _: NoBody) {
   if account_id == designer.member.account_id {
     fail error.conflict("another designer has to remove you", code: "own_membership")
   }

@@ -9,6 +9,7 @@ import server/owned
 import server/row
 import server/verbs { Verbs }
 import ./access { Designer, Identity, Member }
+import ./bodies { NoBody }
 import ./species { Species }
 import ./units { Quantity }
 
@@ -55,6 +56,6 @@ fn set_quota(designer: Designer, edit tx: Tx, species_id: Int, new: NewQuota) ->
   row.required(find(designer.member, edit tx, species_id))
 }
 
-fn remove_quota(designer: Designer, edit tx: Tx, species_id: Int) {
+fn remove_quota(designer: Designer, edit tx: Tx, species_id: Int, _: NoBody) {
   tx.must_change("delete from {designer.quotas()} where species_id = {species_id}")
 }

@@ -12,6 +12,7 @@ import server/row_ids { Id }
 import server/verbs { Verbs }
 import ./access { Beds, Contractor, Designer, Identity, Member, Plantings, Requests, SpeciesTable }
 import ./beds { Bed }
+import ./bodies { NoBody }
 import ./names { Storable }
 import ./packages
 import ./plantings { Planting }
@@ -235,7 +236,7 @@ fn reject(designer: Designer, edit tx: Tx, id: Int, rejection: Rejection) -> Req
 }
 
 // Another contractor's request gets 404.
-fn withdraw(contractor: Contractor, edit tx: Tx, id: Int) -> Request {
+fn withdraw(contractor: Contractor, edit tx: Tx, id: Int, _: NoBody) -> Request {
   request = find(contractor.member, edit tx, id)
   if request.requested_by == contractor.member.account_id { request.check_is_lone() }
   request.check_is_pending()

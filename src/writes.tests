@@ -17,7 +17,9 @@ pub fn every_write(garden: Garden) -> List<Write> {
   (ferns, spare) = (site.plant(garden.bed, fern, 1), site.plant(garden.bed, garden.sedge, 1))
   expect site.set_quota(fern, 1).status() == 200
   for _ in 0..3 { _ = site.ask(garden.asters, garden.sedge, 1) }
-  for _ in 0..3 { _ = site.ask_together([turn(1, garden.asters, garden.sedge)]) }
+  for _ in 0..3 {
+    _ = site.ask_together([turn(1, garden.asters, garden.sedge)])
+  }
 
   bed = `{"name":"Pond","spacing_cm":60}`
   noted = request_body(garden.asters, garden.sedge, 4).replace("}", `,"note":"Sold out"}`)
