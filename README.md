@@ -62,6 +62,29 @@ api $designer POST $p/plantings/2/reschedule '{"planted_on": "'$year'-04-18"}'
 api $owner GET $p/warranties    # planting 2's sedge is covered for a year from April 18
 ```
 
+## Backups
+
+These steps are for a database that the service has to itself, with its tables in the schema `public`.
+To back it up, even while the service is running:
+
+```sh
+pg_dump --format=custom --file=backup.dump "$DATABASE_URL"
+```
+
+To restore a backup, stop every copy of the service, and run this as a role that owns the database
+and that schema. It replaces all that's there, or changes nothing if it fails. To keep the current
+data, point `DATABASE_URL` at a new, empty database first.
+
+```sh
+pg_restore --no-owner --no-privileges --file=backup.sql backup.dump &&
+psql --no-psqlrc --quiet --single-transaction --set=ON_ERROR_STOP=1 \
+  --command='drop schema public cascade; create schema public' \
+  --file=backup.sql \
+  "$DATABASE_URL"
+```
+
+Then start the service.
+
 ## Routes
 
 Send a token as `Authorization: Bearer …`. A project's members can read all of it, and others get
