@@ -1,6 +1,7 @@
 #!/usr/bin/env python3
 """Backs up and restores the built server's database, by the very commands that README.md gives."""
 import pathlib
+import random
 import re
 import subprocess
 
@@ -13,9 +14,9 @@ BACK_UP, RESTORE = re.findall(r"```sh\n(.*?)```", SECTION, re.DOTALL)
 LISTS = ["members", "species", "beds", "plantings", "quotas", "requests", "packages", "warranties"]
 
 
-def run(commands):
+def run(commands, succeeds=True):
     done = subprocess.run(["sh", "-c", commands], capture_output=True, text=True)
-    assert done.returncode == 0, done.stderr
+    assert (done.returncode == 0) == succeeds, done.stderr
 
 
 class Server:
@@ -72,5 +73,39 @@ def restore_after_a_theft():
         assert raised[0] == 409, raised
 
 
+def mix_tokens_backups_and_restores():
+    """Whatever has happened, a token works only if it's its account's latest, with no restore since."""
+    draw, dump = random.Random(1), pathlib.Path("backup.dump")
+    accounts, issued, working, backups = [], [], {}, []
+    for stop in ["restart", "restore", "failed restore"] * 5 + ["restart"]:
+        with Server():
+            steps = ["back up", *draw.choices(["add", "issue", "issue", "back up"], k=6)]
+            for step in ["add", "issue", *draw.sample(steps, len(steps))]:
+                if step == "add":
+                    role = draw.choice(["designer", "contractor", "owner"])
+                    accounts.append(ok(ADMIN, "POST", "/accounts", {"name": "Bo", "role": role})["id"])
+                elif step == "issue":
+                    account = draw.choice(accounts)
+                    working[account] = ok(ADMIN, "POST", f"/accounts/{account}/token")["token"]
+                    issued.append(working[account])
+                else:
+                    run(BACK_UP)
+                    backups.append((dump.read_bytes(), [*accounts]))
+
+                for token in issued:
+                    status, _ = call(token, "GET", "/projects")
+                    assert status == (200 if token in working.values() else 401), status
+
+        saved, accounts_then = draw.choice(backups)
+        if stop == "restore":
+            dump.write_bytes(saved)
+            run(RESTORE)
+            accounts, working = [*accounts_then], {}
+        elif stop == "failed restore":
+            dump.write_bytes(saved[:-100])
+            run(RESTORE, succeeds=False)
+
+
 if __name__ == "__main__":
+    mix_tokens_backups_and_restores()
     restore_after_a_theft()
