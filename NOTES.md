@@ -28,6 +28,7 @@ None.
 15. My cover depends only on the term, the swaps and the planting dates as they now stand, and never
     on dates that were since corrected.
 16. No write succeeds while ignoring something that I sent in its body.
+17. A token that was replaced never works again, even after a restore by README.md's steps.
 
 ## Rules that the owner has settled
 - A quota counts the approved design, whatever its dates, and can't be set above the count. So a

@@ -80,10 +80,20 @@ pg_restore --no-owner --no-privileges --file=backup.sql backup.dump &&
 psql --no-psqlrc --quiet --single-transaction --set=ON_ERROR_STOP=1 \
   --command='drop schema public cascade; create schema public' \
   --file=backup.sql \
+  --command='update public.account set token_hash = null' \
   "$DATABASE_URL"
 ```
 
-Then start the service.
+Then start the service, which brings an older version's backup up to date. The projects read as they
+did at the backup. Every account's earlier token gets 401, since the backup can't tell which were
+replaced later, so the admin issues new ones. The admin's own still works. An ordinary restart or
+upgrade ends no token.
+
+- **A restore that skips these steps isn't noticed,** and brings back the tokens of its time, even a
+  stolen one. After any other kind, such as from a snapshot, run that `update` before the service starts.
+- **Members who were removed since the backup come back.** Have a designer remove them again before
+  they're issued a token.
+- Ids that were given out since the backup will be given out again, to other rows.
 
 ## Routes
 
@@ -267,6 +277,8 @@ These hold whichever route writes (src/database.stet). A test sends a write that
 - **Inputs:** the limit on a designer's planting date, a NUL in each text field of each route, and
   a body with more than it takes for each write.
 - **Upgrades:** putting right the cover that an older version left behind.
+- **Backups:** a script runs the commands above on the built server, and tries every token that it
+  has ever issued. Its backups are all this version's.
 - **Faults and repeats:** crashes and lost replies during a request's or a package's approval or a
   rescheduling, and idempotency keys.
 - **What members are shown:** the owner's list, quotas' counts and requests' statuses and plantings,
