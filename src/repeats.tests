@@ -1,7 +1,10 @@
 // A write that's sent again with the same Idempotency-Key.
 import tasks
-import server/scenarios { TestClient, day, move_clock }
-import ./scenes { new_garden, new_natives, obstacles, package_body, request_body, with_server }
+import server/scenarios { Reply, TestClient, day, move_clock }
+import server/test_db
+import ./scenes {
+  add_person, new_site, new_garden, new_natives, obstacles, package_body, request_body, with_server,
+}
 
 with scenarios
 
@@ -89,5 +92,53 @@ test "a package's decision gets its first reply again, and a blocked one is judg
     first = keyed(client).post("{package}/{verb}", body)
     repeat = keyed(client).post("{package}/{verb}", body)
     expect first.status() == 200 and repeat.status() == 200 and repeat.body == first.body
+  })
+}
+
+// ## What has since been undone
+
+fn expect_already_done(reply: Reply) {
+  expect reply.status() == 409 and reply.text_at("code") == "already_done"
+  expect reply.header("x-already-done") == "1"
+}
+
+test "a quota that's resent after it was deleted is already done, until there's one again" {
+  with_server(() => {
+    garden = new_garden()
+    (site, quotas) = (garden.site, "{garden.site.path}/quotas")
+    (designer, quota) = (keyed(site.designer), "{quotas}/{garden.aster}")
+    first = designer.put(quota, `{"minimum":5}`)
+    expect site.designer.delete(quota).status() == 204
+    expect_already_done(designer.put(quota, `{"minimum":5}`))
+    expect site.owner.get(quotas).int_at("items.size") == 0
+
+    expect site.set_quota(garden.aster, 7).status() == 200
+    repeat = designer.put(quota, `{"minimum":5}`)
+    expect repeat.status() == 200 and repeat.body == first.body
+    expect site.owner.get(quotas).int_at("items.0.minimum") == 7
+  })
+}
+
+test "adding a member, resent after they were removed, is already done" {
+  with_server(() => {
+    (site, bo) = (new_site(), add_person("bo", "contractor"))
+    seat = "{site.path}/members/{bo.id}"
+    expect keyed(site.designer).put(seat, "").status() == 204
+    expect site.designer.delete(seat).status() == 204
+    expect_already_done(keyed(site.designer).put(seat, ""))
+    expect bo.client.get(site.path).status() == 404
+  })
+}
+
+test "creating a project, resent after its creator was removed, is already done" {
+  with_server(() => {
+    (dana, bo) = (add_person("dana", "designer"), add_person("bo", "designer"))
+    body = `{"name":"Elm Street","warranty_months":12}`
+    members = "/projects/{keyed(dana.client).post("/projects", body).text_at("id")}/members"
+    expect dana.client.put("{members}/{bo.id}", "").status() == 204
+    expect bo.client.delete("{members}/{dana.id}").status() == 204
+
+    expect_already_done(keyed(dana.client).post("/projects", body))
+    expect test_db.rows("select id from project").size == 1
   })
 }
