@@ -2,8 +2,10 @@
 import tasks
 import server/scenarios { Reply, TestClient, day, move_clock }
 import server/test_db
+import ./writes { Write }
 import ./scenes {
-  add_person, new_site, new_garden, new_natives, obstacles, package_body, request_body, with_server,
+  Garden, add_person, new_site, new_garden, new_natives, obstacles, package_body, request_body,
+  with_server,
 }
 
 with scenarios
@@ -141,4 +143,89 @@ test "creating a project, resent after its creator was removed, is already done"
     expect_already_done(keyed(dana.client).post("/projects", body))
     expect test_db.rows("select id from project").size == 1
   })
+}
+
+// ## Every route
+
+data Done { write: Write, first: Reply }
+
+// Sends each write under a key of its own. A call for a new token ignores its key.
+fn do_every_write(garden: Garden) -> List<Done> {
+  var done = List<Done>()
+  for at, plain in writes.every_write(garden) {
+    if plain.route == "POST /accounts/:id/token" { continue }
+    write = Write { ..plain, client: plain.client.with_header("idempotency-key", "key-{at}") }
+    first = write.send(garden, write.body)
+    expect first.status() is 200 | 201 | 204
+    done.push(Done { write, first })
+  }
+
+  done
+}
+
+fn Done.expect_repeat(self, garden: Garden, is_gone: Bool) {
+  before = test_db.read_rows()
+  repeat = @write.send(garden, @write.body)
+  expect test_db.read_rows() == before
+  if is_gone {
+    expect_already_done(repeat)
+  } else {
+    expect repeat.status() == @first.status() and repeat.body == @first.body
+  }
+}
+
+// The path of the row that it added or changed.
+fn Done.row(self, garden: Garden) -> Text {
+  path = @write.path(garden)
+  if @write.id.is_empty() { return "{path}/{@first.text_at("id")}" }
+  if @write.method() == "POST" { copy path.cut_last('/').0 } else { path }
+}
+
+test "each repeat gets its first reply just while its row is there, and changes nothing" {
+  with_server(() => {
+    garden = new_garden()
+    designer = garden.site.designer
+    var deleted = 0
+    for done in do_every_write(garden) {
+      done.expect_repeat(garden, is_gone: false)
+      if designer.delete(done.row(garden)).status() != 204 { continue }
+      deleted += 1
+      done.expect_repeat(garden, is_gone: true)
+
+      if done.write.method() == "PUT" {
+        expect designer.put(done.row(garden), done.write.body).status() is 200 | 204
+        done.expect_repeat(garden, is_gone: false)
+      }
+    }
+
+    expect deleted == 4  // a member, two plantings and a quota
+  })
+}
+
+test "each repeat gets its first reply just while its caller is on the project" {
+  with_server(() => {
+    garden = new_garden()
+    (site, bo) = (garden.site, add_person("bo", "designer"))
+    all_done = do_every_write(garden)
+
+    // Bo joins the garden and the project that was created, and can then remove the others.
+    var seats = List<Text>()
+    for project in ids_in(site.designer.get("/projects")) {
+      members = "/projects/{project}/members"
+      seats += ids_in(site.designer.get(members)).map(id => "{members}/{id}")
+      expect site.designer.put("{members}/{bo.id}", "").status() == 204
+    }
+
+    for seat in seats { expect bo.client.delete(seat).status() == 204 }
+    for done in all_done {
+      done.expect_repeat(garden, is_gone: done.write.client.name != "admin")
+    }
+
+    for seat in seats { expect bo.client.put(seat, "").status() == 204 }
+    for done in all_done { done.expect_repeat(garden, is_gone: false) }
+  })
+}
+
+fn ids_in(listed: Reply) -> List<Text> {
+  List.filled_by(listed.int_at("items.size"), i => listed.text_at("items.{i}.id"))
 }

@@ -56,11 +56,17 @@ pub fn every_write(garden: Garden) -> List<Write> {
   writes
 }
 
-pub fn Write.send(self, garden: Garden, body: Str) -> Reply {
-  (method, pattern) = @route.cut(' ')
-  parts = (pattern else panic("a route has a path")).split('/').map(part => {
+pub fn Write.method(self) -> Str { @route.cut(' ').0 }
+
+pub fn Write.path(self, garden: Garden) -> Text {
+  pattern = @route.cut(' ').1 else panic("a route has a path")
+  parts = pattern.split('/').map(part => {
     if part.starts_with(":") { copy @id } else { part.replace("…", garden.site.path) }
   })
 
-  @client.call(method, parts.join("/"), body)
+  parts.join("/")
+}
+
+pub fn Write.send(self, garden: Garden, body: Str) -> Reply {
+  @client.call(@method(), @path(garden), body)
 }
