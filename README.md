@@ -131,11 +131,12 @@ empty one or `{}`, for a write that takes none. An outsider gets 404 first, and 
 A list has up to 100 `items`. If it has a `next`, pass that as `?after=`.
 
 A write that succeeded isn't done again if it's resent within a day with the same `Idempotency-Key`
-header. It gets its first reply, or 409 `already_done` if the row has since been deleted or the
-caller has left the project, or if that reply was over 1 MiB. A write that was refused
-saved nothing, so it's judged afresh: a blocked approval can succeed under the same key once its
-obstacle has gone. A different write under a key that has succeeded gets 409 `key_reused`. A call for
-a new token ignores the key.
+header. It gets its first reply, or 409 `already_done` if the row has since been deleted or the caller
+has left the project, or if that reply was over 1 MiB. If the quota, the member or the caller has been
+put back, it gets its first reply again, and so does a resent deletion. A write that was refused saved
+nothing, so it's judged afresh: a blocked approval can succeed under the same key once its obstacle
+has gone. A different write under a key that has succeeded gets 409 `key_reused`. A call for a new
+token ignores the key.
 
 An approval that the rules block gets 409, with `obstacles`. Each has a `message` with the numbers,
 and a `code`: `out_of_season`, `too_wide`, `below_quota`, `already_replaced` or `date_too_far`. A
@@ -280,7 +281,7 @@ These hold whichever route writes (src/database.stet). A test sends a write that
 - **Backups:** a script runs the commands above on the built server, and tries every token that it
   has ever issued. Its backups are all this version's.
 - **Faults and repeats:** crashes and lost replies during a request's or a package's approval or a
-  rescheduling, and idempotency keys.
+  rescheduling, and idempotency keys. Each write is resent after its row or its caller has gone.
 - **What members are shown:** the owner's list, quotas' counts and requests' statuses and plantings,
   against a plant-by-plant model. Its steps approve, reject and withdraw requests and packages, add,
   reschedule and delete plantings, set and lift quotas, correct species and beds, and let warranties end.

@@ -11,14 +11,15 @@ import server/verbs { Verbs }
 import ./access { Account, Designer, Identity, Member, Projects }
 import ./bodies { NoBody }
 import ./names { Name }
+import ./repeats
 import ./units { Months }
 
 pub fn add_routes(edit router: http.Router<Identity>) {
   router.read("GET /projects", list_projects)
-  router.change("POST /projects", add_project)
+  repeats.change(edit router, "POST /projects", add_project, is_on_project)
   router.query("GET /projects/:project", show_project)
   router.query("GET /projects/:project/members", list_members)
-  router.change("PUT /projects/:project/members/:account_id", add_member)
+  repeats.change(edit router, "PUT /projects/:project/members/:account_id", add_member, is_member)
   router.change("DELETE /projects/:project/members/:account_id", remove_member)
 }
 
@@ -43,6 +44,16 @@ fn add_project(caller: SignedIn<Identity>, edit tx: Tx, new: NewProject) -> Crea
     """)))
 }
 
+fn is_on_project(
+  caller: SignedIn<Identity>,
+  edit tx: Tx,
+  first: http.Response,
+  _: NewProject,
+) -> Bool {
+  created = json.decode<Project>(first.bytes() else panic("a kept reply has its body"))
+  tx.find<Project>(access.projects_of(caller), created.id) is not none
+}
+
 pub fn show_project(member: Member, edit tx: Tx) -> Project {
   row.required(tx.one<Project>("select * from {member.projects()}"))
 }
@@ -57,6 +68,16 @@ fn add_member(designer: Designer, edit tx: Tx, account_id: Str, _: NoBody) {
     insert into {designer.seats()} (who, role) values ({account_id}, {role})
     on conflict (tenant, who) do nothing
     """)
+}
+
+fn is_member(
+  designer: Designer,
+  edit tx: Tx,
+  _first: http.Response,
+  account_id: Str,
+  _: NoBody,
+) -> Bool {
+  tx.find<Account>(designer.member.people(), account_id) is not none
 }
 
 // Whoever removes someone is a designer who stays, so a project always has one.

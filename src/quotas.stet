@@ -10,12 +10,13 @@ import server/row
 import server/verbs { Verbs }
 import ./access { Designer, Identity, Member }
 import ./bodies { NoBody }
+import ./repeats
 import ./species { Species }
 import ./units { Quantity }
 
 pub fn add_routes(edit router: http.Router<Identity>) {
   router.query("GET /projects/:project/quotas", list_quotas)
-  router.change("PUT /projects/:project/quotas/:species_id", set_quota)
+  repeats.change(edit router, "PUT /projects/:project/quotas/:species_id", set_quota, has_quota)
   router.change("DELETE /projects/:project/quotas/:species_id", remove_quota)
 }
 
@@ -54,6 +55,17 @@ fn set_quota(designer: Designer, edit tx: Tx, species_id: Int, new: NewQuota) ->
     on conflict (project_id, species_id) do update set minimum = excluded.minimum
     """)
   row.required(find(designer.member, edit tx, species_id))
+}
+
+// Any minimum will do, as a repeat gets its first reply after any other later change.
+fn has_quota(
+  designer: Designer,
+  edit tx: Tx,
+  _first: http.Response,
+  species_id: Int,
+  _: NewQuota,
+) -> Bool {
+  find(designer.member, edit tx, species_id) is not none
 }
 
 fn remove_quota(designer: Designer, edit tx: Tx, species_id: Int, _: NoBody) {

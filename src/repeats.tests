@@ -145,6 +145,35 @@ test "creating a project, resent after its creator was removed, is already done"
   })
 }
 
+test "a repeat that meets its caller's removal gets its first reply, or is already done" {
+  with_server(() => {
+    garden = new_garden()
+    (site, bo) = (garden.site, garden.site.add_member("bo", "designer"))
+    quota = "{site.path}/quotas/{garden.aster}"
+    first = keyed(bo.client).put(quota, `{"minimum":5}`)
+    (repeat, removal) = simulate(
+      only: [],
+      () => tasks.all(
+        () => keyed(bo.client).put(quota, `{"minimum":5}`),
+        () => site.designer.delete("{site.path}/members/{bo.id}"),
+      ),
+    )
+
+    expect removal.status() == 204
+    if repeat.body != first.body { expect_already_done(repeat) }
+  })
+}
+
+test "a quota that's sent twice at once gets the same reply twice" {
+  with_server(() => {
+    garden = new_garden()
+    (designer, quota) = (keyed(garden.site.designer), "{garden.site.path}/quotas/{garden.aster}")
+    replies =
+      simulate(only: [], () => tasks.map_index(2, _ => designer.put(quota, `{"minimum":5}`)))
+    expect replies.all(reply => reply.status() == 200 and reply.body == replies[0].body)
+  })
+}
+
 // ## Every route
 
 data Done { write: Write, first: Reply }
