@@ -1,8 +1,8 @@
 // A write has to use all of its body, or refuse it.
-import server/scenarios
+import server/scenarios { TestClient }
 import server/test_db
-import ./scenes { add_person, admin, new_garden, turn, with_server }
-import ./writes
+import ./scenes { Garden, add_person, admin, new_garden, turn, with_server }
+import ./writes { Write }
 
 with scenarios
 
@@ -70,6 +70,14 @@ fn with_more(body: Str) -> List<Text> {
   bodies
 }
 
+// Who is calling is judged before what they've sent.
+fn expect_others_refused(write: Write, garden: Garden, outsider: TestClient, body: Str) {
+  if not write.route.contains("…") { return }
+  for (client, status) in [(garden.site.owner, 403), (outsider, 404)] {
+    expect Write { ..write, client }.send(garden, body).status() == status
+  }
+}
+
 test "no write succeeds, or saves anything, with more in its body than it takes" {
   with_server(() => {
     (garden, outsider) = (new_garden(), add_person("bo", "designer").client)
@@ -78,16 +86,24 @@ test "no write succeeds, or saves anything, with more in its body than it takes"
       before = test_db.read_rows()
       for body in with_more(write.body) { expect write.send(garden, body).status() == 400 }
       expect test_db.read_rows() == before
-
-      // Who is calling is judged first.
-      if write.route.contains("…") {
-        for (client, status) in [(garden.site.owner, 403), (outsider, 404)] {
-          expect writes.Write { ..write, client }.send(garden, two).status() == status
-        }
-      }
+      expect_others_refused(write, garden, outsider, two)
 
       body = if write.body.is_empty() { nothing } else { write.body }
       expect write.send(garden, body).status() is 200 | 201 | 204
     }
+  })
+}
+
+test "a body that's too large gets 413 from each write, once its caller has been judged" {
+  with_server(() => {
+    (garden, outsider) = (new_garden(), add_person("bo", "designer").client)
+    (all_writes, too_large) = (writes.every_write(garden), two.pad_end(65_537))
+    before = test_db.read_rows()
+    for write in all_writes {
+      expect write.send(garden, too_large).status() == 413
+      expect_others_refused(write, garden, outsider, too_large)
+    }
+
+    expect test_db.read_rows() == before
   })
 }
