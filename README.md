@@ -126,7 +126,8 @@ Send a token as `Authorization: Bearer …`. A project's members can read all of
 | `GET /healthz` | anyone | |
 
 A body with a field that its route doesn't take gets 400, and changes nothing. So does any body but an
-empty one or `{}`, for a write that takes none. An outsider gets 404 first, and the wrong role 403.
+empty one or `{}`, for a write that takes none. A body over 64 KiB gets 413. An outsider gets 404
+first, and the wrong role 403.
 
 A list has up to 100 `items`. If it has a `next`, pass that as `?after=`.
 

@@ -76,8 +76,15 @@ pub fn hold_token(edit tx: Tx, by: SignedIn<Identity>) {
   }
 
   own_account = Accounts.writable(by.owner())
-  current = row.required(tx.one<CurrentToken>("select token_hash from {own_account} for update"))
+  lock: sql.Fragment<CurrentToken> = if is_snapshot(edit tx) { "" } else { "for update" }
+  current = row.required(tx.one<CurrentToken>("select token_hash from {own_account} {lock}"))
   if current.token_hash != by.id.token_hash { fail error.new(401, "that token has been replaced") }
+}
+
+// A writer is also admitted in a snapshot, as before their body is refused for its size. That can't
+// lock a row, and has no need to, since it saves nothing.
+fn is_snapshot(edit tx: Tx) -> Bool {
+  row.required(tx.one<Bool>("select current_setting('transaction_read_only') = 'on'"))
 }
 
 // The admin's own is left out, so that it can't be given a token that outlasts the setting.

@@ -13,42 +13,51 @@ import server/row_ids { Searchable }
 import server/verbs { Caller, Outcome }
 import ./access { Identity }
 
+// It's given the first reply, and then the handler's inputs.
+type StillStands<W: Any, A: record of Input> = readonly fn(
+  W,
+  edit Tx,
+  http.Response,
+  ..A,
+) -> Bool fails error.Error | json.Error allowing serving.Reads
+
 // Like `router.change`, but a repeat only gets its first reply while `still_stands` says so, and
-// otherwise gets 409. That's given the first reply, and then the handler's inputs.
+// otherwise gets 409.
 pub fn change<W: Caller<Identity>, A: record of Input, O: Searchable + Outcome of Recorded>(
   edit router: http.Router<Identity>,
   route: Route<W, A>,
   handler: pure fn(W, edit Tx, ..A) -> O fails error.Error allowing marks.InTx,
-  still_stands: readonly fn(
-    W,
-    edit Tx,
-    http.Response,
-    ..A,
-  ) -> Bool fails error.Error | json.Error allowing serving.Reads,
+  still_stands: StillStands<W, A>,
 ) {
   from handler, still_stands
 
-  router.writes(route.planned, call => {
-    response = verbs.change_once<http.Router<Identity>, W, A, O, error.Error>(
-      call,
-      repeats.key_sent(call),
-      :optional,
-      (caller, tx) => handler(caller, edit tx, ..call.inputs<A>()),
-    )
-    if not response.is_repeat { return response }
+  router.writes(
+    route.planned,
+    call => {
+      response = verbs.change_once<http.Router<Identity>, W, A, O, error.Error>(
+        call,
+        repeats.key_sent(call),
+        :optional,
+        (caller, tx) => handler(caller, edit tx, ..call.inputs<A>()),
+      )
+      if not response.is_repeat { return response }
 
-    // This saves nothing, but can't be a snapshot, since admitting a writer locks rows.
-    stands = db.transaction(tx => {
-      caller =
-        W.Tx.within(edit tx, own => W.admit(call.verified(), call.inputs<W.Given>(), edit own))
-      still_stands(caller, edit tx, response, ..call.inputs<A>())
-    }) catch error.Error { status: 404, .. } {
-      false
-    }  // The caller has only just left.
+      // The caller may have only just left.
+      stands = db.snapshot(tx => {
+        still_stands(admit<W>(call, edit tx), edit tx, response, ..call.inputs<A>())
+      }) catch error.Error { status: 404, .. } {
+        false
+      }
 
-    if not stands { fail already_done() }
-    response
-  })
+      if not stands { fail already_done() }
+      response
+    },
+    before_body: call => _ = db.snapshot(tx => admit<W>(call, edit tx)),
+  )
+}
+
+fn admit<W: Caller<Identity>>(call: http.Call<W.By>, edit tx: Tx) -> W {
+  W.Tx.within(edit tx, own => W.admit(call.verified(), call.inputs<W.Given>(), edit own))
 }
 
 fn already_done() -> error.Error {
