@@ -18,9 +18,6 @@ http://127.0.0.1:8080:
 `stet release` builds the program into out/. It reads `DATABASE_URL`, `ADMIN_TOKEN`, `HOST`, `PORT`
 and `HOSTS` (the names that it answers to). Several copies can share one database.
 
-To upgrade, stop the older copies first. The first start puts right any cover that an older version
-left behind after a corrected date, and fails if one of those saves more meanwhile.
-
 In another shell with the same `ADMIN_TOKEN`, this takes a new database through one swap, a
 package and a change of date:
 
@@ -62,6 +59,9 @@ api $designer POST $p/plantings/2/reschedule '{"planted_on": "'$year'-04-18"}'
 api $owner GET $p/warranties    # planting 2's sedge is covered for a year from April 18
 ```
 
+To upgrade, stop the older copies first. The first start puts right any cover that an older version
+left behind after a corrected date, and fails if one of those saves more meanwhile.
+
 ## Backups
 
 These steps are for a database that the service has to itself, with its tables in the schema `public`.
@@ -90,7 +90,8 @@ replaced later, so the admin issues new ones. The admin's own still works. An or
 upgrade ends no token.
 
 - **A restore that skips these steps isn't noticed,** and brings back the tokens of its time, even a
-  stolen one. After any other kind, such as from a snapshot, run that `update` before the service starts.
+  stolen one. After any other kind, such as from a snapshot, run that `update` before the service
+  starts.
 - **Members who were removed since the backup come back.** Have a designer remove them again before
   they're issued a token.
 - Ids that were given out since the backup will be given out again, to other rows.
@@ -231,10 +232,10 @@ obstacles and its `quotas`.
 - The new cover is worked out as a full term from the new date. A replacement's ends with that of the
   planting it replaced, if that's later.
 
-The rest is only tested: that a 200 means the date and that cover were saved, that the cover
-follows down a chain of swaps, and that counts don't change. So are finding the term, the season, the
-day of approval and the replaced planting's cover, choosing a refusal's `code`, and the 400 for a date
-over five years ahead. That no request or package changes is tested too, and the compiler checks that
+The rest is only tested: that a 200 means the date and that cover were saved, that the cover follows
+down a chain of swaps, and that counts don't change. So are finding the term, the season, the day of
+approval and the replaced planting's cover, choosing a refusal's `code`, and the 400 for a date over
+five years ahead. That no request or package changes is tested too, and the compiler checks that
 rescheduling doesn't use a designer's access to write to them.
 
 **Who writes** (src/access.stet and src/main.stet):
@@ -277,7 +278,7 @@ These hold whichever route writes (src/database.stet). A test sends a write that
   reader. It races itself and approvals on two real servers, which also time a planting with 1,000
   replacements.
 - **Inputs:** the limit on a designer's planting date, a NUL in each text field of each route, and
-  a body with more than it takes for each write.
+  a body that's too large, or has more than it takes, for each write.
 - **Upgrades:** putting right the cover that an older version left behind.
 - **Backups:** a script runs the commands above on the built server, and tries every token that it
   has ever issued. Its backups are all this version's.
