@@ -68,7 +68,7 @@ These steps are for a database that the service has to itself, with its tables i
 To back it up, even while the service is running:
 
 ```sh
-pg_dump --format=custom --file=backup.dump "$DATABASE_URL"
+pg_dump --format=custom --file=backup.dump "${DATABASE_URL:?}"
 ```
 
 To restore a backup, stop every copy of the service, and run this as a role that owns the database
@@ -81,7 +81,7 @@ psql --no-psqlrc --quiet --single-transaction --set=ON_ERROR_STOP=1 \
   --command='drop schema public cascade; create schema public' \
   --file=backup.sql \
   --command='update public.account set token_hash = null' \
-  "$DATABASE_URL"
+  "${DATABASE_URL:?}"
 ```
 
 Then start the service, which brings an older version's backup up to date. The projects read as they
