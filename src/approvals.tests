@@ -490,3 +490,55 @@ test "a package's approval that meets a fault is all or nothing, and a retry get
     expect site.covered() == traded
   })
 }
+
+// ## A request and a package alike
+
+test "what a contractor asked for can be approved after they've left the project" {
+  with_server(() => {
+    garden = new_garden()
+    (carl, dana) =
+      (garden.site.add_member("carl", "contractor"), garden.site.add_member("dana", "designer"))
+    site = Site { ..garden.site, contractor: carl.client, designer: dana.client }
+    lone = site.ask(garden.asters, garden.sedge, 4, "2027-04-15")
+    package = site.ask_together([turn(2, garden.asters, garden.sedge)])
+    expect site.designer.delete("{site.path}/members/{carl.id}").status() == 204
+
+    for asked in [lone, package] {
+      expect site.end(asked, :withdrawn).status() == 404
+      approved = site.approve(asked)
+      expect approved.status() == 200
+      expect approved.text_at("requested_by") == carl.id
+        and approved.text_at("decided_by") == dana.id
+    }
+
+    expect site.covered() == [
+      "4 Aster in Border to 2028-04-01",
+      "4 Sedge in Border to 2028-04-15",
+      "2 Sedge in Border to 2028-04-15",
+    ]
+  })
+}
+
+test "a refusal says whether a request or a package was blocked, and a package's names the request" {
+  with_server(() => {
+    garden = new_garden()
+    (site, itea) = (garden.site, garden.site.add_all_year("Itea", spread_cm: 90))
+    too_wide = json.object()
+      .put("code", "too_wide")
+      .put("message", "the replacement spreads to 90 cm, and the bed's spacing is 60 cm")
+      .finish()
+    for (asked, noun, obstacle) in [
+      (site.ask(garden.asters, itea, 4, "2027-04-15"), "request", copy too_wide),
+      (
+        site.ask_together([turn(4, garden.asters, itea)]),
+        "package",
+        `{"request_id":2,` + too_wide[1..],
+      ),
+    ] {
+      refusal = site.approve(asked)
+      expect refusal.status() == 409 and refusal.text_at("code") == "blocked"
+      expect refusal.text_at("error") == "that {noun} can't be approved"
+      expect refusal.json_at("obstacles") == "[{obstacle}]"
+    }
+  })
+}

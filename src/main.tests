@@ -1,7 +1,7 @@
 // Tests of the whole server. Those of one feature are beside its module.
 import server/access_test { Customer }
 import server/request_search
-import server/scenarios
+import server/scenarios { anonymous }
 import ./scenes { Ending, new_garden, turn, with_server }
 
 with scenarios
@@ -55,4 +55,8 @@ test "each route keeps projects apart, and each role to its own work" {
 test "no run of requests gets a 500" (seed: request_search.Seed) {
   set_time_limit(10m)
   request_search.run(with_server, seed, set_up_project)
+}
+
+test "the health check needs no token" {
+  with_server(() => { expect anonymous().get("/healthz").status() == 200 })
 }

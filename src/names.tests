@@ -1,7 +1,7 @@
 // Text that people write.
 import json
 import server/scenarios { Reply, checkpoint }
-import ./scenes { new_garden, request_body, species_body, with_server }
+import ./scenes { new_garden, request_body, species_body, turn, with_server }
 import ./writes
 
 with scenarios
@@ -54,5 +54,32 @@ test "no route passes the database a text that it can't store" {
     }
 
     expect not since.was_logged("postgres")
+  })
+}
+
+test "a name may have 200 characters, however many bytes they take" {
+  with_server(() => {
+    site = new_garden().site
+    for (size, status) in [(201, 400), (200, 201)] {
+      body = json.object().put("name", "é".repeat(size)).put("spacing_cm", 60).finish()
+      expect site.designer.post("{site.path}/beds", body).status() == status
+    }
+  })
+}
+
+fn reason_body(size: Int) -> Text { json.object().put("reason", "é".repeat(size)).finish() }
+
+test "a reason may have 2,000 characters, for a request or a package" {
+  with_server(() => {
+    garden = new_garden()
+    site = garden.site
+    for asked in [
+      site.ask(garden.asters, garden.sedge, 4, "2027-04-15"),
+      site.ask_together([turn(4, garden.asters, garden.sedge)]),
+    ] {
+      refusal = site.designer.post("{asked}/reject", reason_body(2001))
+      expect refusal.status() == 400 and refusal.text_at("field") == "reason"
+      expect site.designer.post("{asked}/reject", reason_body(2000)).status() == 200
+    }
   })
 }

@@ -158,3 +158,44 @@ test "a package ends once, and leaves other requests and packages pending" {
     expect site.owner.get("{site.path}/packages?status={ending}").int_at("items.size") == 1
   })
 }
+
+test "another contractor's withdrawal gets 404 until it's decided, and never `in_package`" {
+  with_server(() => {
+    garden = new_garden()
+    (site, bo) = (garden.site, garden.site.add_member("bo", "contractor").client)
+    lone = site.ask(garden.asters, garden.sedge, 4, "2027-04-15")
+    package = site.ask_together([turn(2, garden.asters, garden.sedge)])
+    packaged = site.requests_in(package)[0]
+    for asked in [lone, package, packaged] {
+      expect bo.post("{asked}/withdraw", "").status() == 404
+    }
+
+    for asked in [lone, package] { expect site.end(asked, :rejected).status() == 200 }
+    for (asked, noun) in [(lone, "request"), (package, "package"), (packaged, "request")] {
+      refusal = bo.post("{asked}/withdraw", "")
+      expect refusal.status() == 409 and refusal.text_at("code") == "already_decided"
+      expect refusal.text_at("error") == "that {noun} is already rejected"
+    }
+
+    own = site.end(packaged, :withdrawn)
+    expect own.status() == 409 and own.text_at("code") == "in_package"
+  })
+}
+
+test "a package's note is its own, and a swap can't have one" {
+  with_server(() => {
+    garden = new_garden()
+    (site, path) = (garden.site, "{garden.site.path}/packages")
+    swaps = [turn(4, garden.asters, garden.sedge)]
+    package = site.ask_together(swaps)
+    shown = site.owner.get(package)
+    expect shown.text_at("note") == "Sold out" and not shown.json_at("requests.0").contains("note")
+    expect not has(site.owner.get(site.requests_in(package)[0]), "note")
+
+    refusal = site.contractor.post(path, package_body(swaps).replace("}]", `,"note":"Mine"}]`))
+    expect refusal.status() == 400 and refusal.text_at("field") == "swaps[0].note"
+    for list in ["packages", "requests"] {
+      expect site.owner.get("{site.path}/{list}").int_at("items.size") == 1
+    }
+  })
+}

@@ -61,3 +61,11 @@ test "only its author withdraws a request" {
     expect site.contractor.post(withdraw, "").text_at("status") == "withdrawn"
   })
 }
+
+test "`blocked` isn't a status that requests or packages are listed by" {
+  with_server(() => {
+    site = new_garden().site
+    expect site.owner.get("{site.path}/{each("requests", "packages")}?status=blocked").status()
+      == 400
+  })
+}

@@ -1,5 +1,5 @@
 import server/scenarios
-import ./scenes { new_site, species_body, with_server }
+import ./scenes { new_garden, new_site, species_body, with_server }
 
 with scenarios
 
@@ -30,5 +30,25 @@ test "a species needs a real season, a spread, and a name that's new to its proj
     _ = site.add_species("Aster")
     expect site.designer.post(path, species_body("ASTER ")).status() == 409
     _ = new_site("park").add_species("Aster")
+  })
+}
+
+test "a renamed species keeps its history and its quota, and can't take another's name" {
+  with_server(() => {
+    garden = new_garden()
+    (site, aster) = (garden.site, "{garden.site.path}/species/{garden.aster}")
+    expect site.set_quota(garden.aster, 6).status() == 200
+    expect site.approve(site.ask(garden.asters, garden.sedge, 4, "2027-04-15")).status() == 200
+    expect site.designer.put(aster, species_body("Wood aster")).status() == 200
+
+    covered = site.owner.get("{site.path}/warranties")
+    for field in ["replaced_species", "original_species"] {
+      expect covered.text_at("items.1.{field}") == "Wood aster"
+    }
+
+    expect site.owner.get("{site.path}/quotas").json_at("items")
+      == `[{"species_id":1,"minimum":6,"plants":6}]`
+    expect site.designer.put(aster, species_body("SEDGE")).status() == 409
+    expect site.designer.post("{site.path}/species", species_body("Wood  aster")).status() == 201
   })
 }

@@ -66,3 +66,11 @@ test "each project's own term applies to its plantings and their replacements" w
     expect site.covered() == ["6 Aster in Border to 2028-09-30", "4 Sedge in Border to 2028-11-01"]
   })
 }
+
+test "another project's bed has nothing under warranty" with scenarios {
+  with_server(() => {
+    (site, park) = (scenes.new_garden("garden").site, scenes.new_garden("park"))
+    listed = site.owner.get("{site.path}/warranties?bed_id={park.bed}")
+    expect listed.status() == 200 and listed.int_at("items.size") == 0
+  })
+}
