@@ -2,12 +2,12 @@
 // package takes and adds. These use no database either.
 import sql { Row }
 import time { Date }
+import ./cover
 import ./dates
 import ./requests { Request }
 import ./seasons { MonthDay, Season }
 import ./swaps { NativeCount, Obstacle, Proposal, Swap, Totals }
 import ./units { Centimeters, Months }
-import ./warranties
 
 // One of a package's requests, and the facts that are its own.
 pub data Part is Row {
@@ -133,7 +133,7 @@ pub spec fn Facts.is_clear(self) -> Bool {
 // years. No plant is replaced twice, and the cover is a full term or the old one, whichever ends
 // later.
 pub spec fn Facts.is_safe(self, part: Part, swap: Swap) -> Bool {
-  full_term = warranties.end_of(swap.planted_on, @warranty_months)
+  full_term = cover.end_of_term(swap.planted_on, @warranty_months)
   swap.quantity == part.request.quantity
     and swap.planted_on == part.request.planted_on
     and is_in_season(part)

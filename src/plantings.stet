@@ -10,12 +10,13 @@ import server/row
 import server/row_ids { Id }
 import server/verbs { Verbs }
 import ./access { Designer, Identity, Member, Plantings }
-import ./bodies { NoBody }
-import ./units { PlantingDate, Quantity }
 import ./beds
+import ./bodies { NoBody }
+import ./cover
 import ./dates
 import ./projects
 import ./species
+import ./units { PlantingDate, Quantity }
 import ./warranties
 
 pub fn add_routes(edit router: http.Router<Identity>) {
@@ -80,7 +81,7 @@ fn add_planting(designer: Designer, edit tx: Tx, new: NewPlanting) -> Created<Pl
     returning *
     """))
   months = projects.show_project(member, edit tx).warranty_months
-  warranties.record(designer, edit tx, planting.id, warranties.end_of(planted_on, months))
+  warranties.record(designer, edit tx, planting.id, cover.end_of_term(planted_on, months))
   Created(planting)
 }
 

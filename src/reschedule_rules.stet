@@ -1,10 +1,10 @@
 // The rules for giving a planting another date. A replacement stays within what an approval allows
 // (swaps.stet), or rescheduling would be a way round that. These use no database either.
 import time { Date }
+import ./cover
 import ./dates
 import ./seasons { Season }
 import ./units { Months, PlantingDate }
-import ./warranties
 
 pub data Move {
   to: PlantingDate,
@@ -43,7 +43,7 @@ spec fn Replacement.could_be_approved_for(self, date: Date) -> Bool {
 
 pub fn Move.covered_through(self) -> Date {
   // The plants get a full term from the new date, and more only if the replaced plants had more.
-  spec full_term = warranties.end_of(@to, @warranty_months)
+  spec full_term = cover.end_of_term(@to, @warranty_months)
   claim result >= full_term
   claim result == full_term
     or (@replacement is some(replacement) and result == replacement.replaced_cover)
@@ -51,7 +51,6 @@ pub fn Move.covered_through(self) -> Date {
   // Whatever date was typed, the owner is no worse off for the swap.
   claim if @replacement is some(replacement) { result >= replacement.replaced_cover }
 
-  restarted = warranties.end_of(@to, @warranty_months)
-  replacement = @replacement else return restarted
-  if restarted > replacement.replaced_cover { restarted } else { replacement.replaced_cover }
+  replacement = @replacement else return cover.end_of_term(@to, @warranty_months)
+  cover.end_for_replacement(@to, @warranty_months, replacement.replaced_cover)
 }

@@ -71,13 +71,13 @@ fn refusal(obstacle: Obstacle) -> error.Error {
 
 fn save(designer: Designer, edit tx: Tx, id: Int, move: Move) -> Planting {
   // The warranty moves once, to the end that the rules gave it, and its chain has the same term.
-  claim before warranties.move_end(_, _, planting_id, ends_on, months) {
+  claim before warranties.update_chain(_, _, planting_id, ends_on, months) {
     planting_id == id and ends_on == move.covered_through() and months == move.warranty_months
   }
 
-  claim if succeeds { warranties.move_end.calls.size == 1 }
+  claim if succeeds { warranties.update_chain.calls.size == 1 }
 
-  warranties.move_end(designer, edit tx, id, move.covered_through(), move.warranty_months)
+  warranties.update_chain(designer, edit tx, id, move.covered_through(), move.warranty_months)
   row.required(
     tx.execute_one<Planting>(
       "update {designer.plantings()} set planted_on = {move.to} where id = {id} returning *"

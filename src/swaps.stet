@@ -1,10 +1,10 @@
 // The rules for replacing plants. They use no database, so the caller gathers the facts.
 import json { Json }
 import time { Date }
+import ./cover
 import ./dates
 import ./seasons { Season }
 import ./units { Centimeters, Months, PlantingDate, Quantity }
-import ./warranties
 
 // Some plants of one planting, and the other species that would take their places one for one.
 pub data Proposal {
@@ -100,7 +100,7 @@ pub fn Proposal.allow(self) -> Swap? {
   }
 
   // The new plants get a full term, the owner loses no cover, and the contractor owes no more.
-  spec full_term = warranties.end_of(@planted_on, @warranty_months)
+  spec full_term = cover.end_of_term(@planted_on, @warranty_months)
   claim if result is some(swap) {
     swap.covered_through >= full_term
       and swap.covered_through >= @covered_through
@@ -113,14 +113,11 @@ pub fn Proposal.allow(self) -> Swap? {
   }
 
   if not @obstacles().is_empty() { return none }
-
-  // A restart alone would cut the cover short if the replacement's date is the earlier one.
-  restarted = warranties.end_of(@planted_on, @warranty_months)
   Swap {
     quantity: @quantity,
     planted_on: @planted_on,
     approved_at: @now,
-    covered_through: if restarted > @covered_through { restarted } else { @covered_through },
+    covered_through: cover.end_for_replacement(@planted_on, @warranty_months, @covered_through),
     left_in_place: @remaining - @totals().taken,
   }
 }

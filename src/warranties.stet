@@ -9,19 +9,11 @@ import server/row
 import server/row_ids { Id }
 import server/verbs { Verbs }
 import ./access { Designer, Identity, Member, Plantings }
-import ./units { Months, PlantingDate }
+import ./cover { Link }
+import ./units { Months }
 
 pub fn add_routes(edit router: http.Router<Identity>) {
   router.query("GET /projects/:project/warranties", list_covered)
-}
-
-// Returns the last day of cover.
-pub fn end_of(planted_on: PlantingDate, months: Months) -> Date {
-  claim never panics
-  claim (result.year - planted_on.year) * 12 + result.month - planted_on.month == months
-  claim result.day == min(planted_on.day, time.days_in_month(result.year, result.month))
-
-  planted_on.plus_months(months) else panic("the types' ranges keep this in the calendar")
 }
 
 pub fn record(designer: Designer, edit tx: Tx, planting_id: Id<Plantings>, ends_on: Date) {
@@ -30,32 +22,51 @@ pub fn record(designer: Designer, edit tx: Tx, planting_id: Id<Plantings>, ends_
   )
 }
 
-data Link is Row { id: Int, replaced_id: Int, planted_on: PlantingDate }
-data Warranty is Row { planting_id: Int, ends_on: Date }
+// Gives a planting's cover a new end, and works out afresh the cover of whatever has replaced some
+// of its plants, through any chain of swaps.
+pub fn update_chain(
+  designer: Designer,
+  edit tx: Tx,
+  planting_id: Int,
+  ends_on: Date,
+  months: Months,
+) {
+  // It saves once, and just the ends that the rules gave for the replacements that it found.
+  claim before save_ends(_, _, saved) {
+    last find_later_links(_, _, planting_id) returned links
+      and last cover.ends_down_chain(planting_id, ends_on, links, months) returned ends
+      and identical(saved, ends)
+  }
 
-// Whatever has replaced some of these plants, through any chain of swaps, has its cover worked out
-// afresh. It ends a full term after its own date, or with that of the plants before it if that's
-// later.
-pub fn move_end(designer: Designer, edit tx: Tx, planting_id: Int, ends_on: Date, months: Months) {
-  // A replacement's id is higher than that of the planting that it replaced, so it comes after it.
-  plantings = designer.member.plantings()
-  relatives = tx.all<Link>("""
+  claim if succeeds { save_ends.calls.size == 1 }
+
+  links = find_later_links(designer.member, edit tx, planting_id)
+  save_ends(designer, edit tx, cover.ends_down_chain(planting_id, ends_on, links, months))
+}
+
+// Returns the later replacements that have the same original as this planting, oldest first. That
+// takes one look at an index, however long the chains are, but may include other branches.
+fn find_later_links(member: Member, edit tx: Tx, planting_id: Int) -> List<Link> {
+  plantings = member.plantings()
+  tx.all<Link>("""
     select id, replaced_id, planted_on from {plantings}
     where id > {planting_id} and replaced_id is not null and original_id = (
       select coalesce(moved.original_id, moved.id) from {plantings} moved
       where moved.id = {planting_id})
     order by id
     """)
+}
 
-  var ends = Map.of_pairs([(planting_id, ends_on)])
-  for link in relatives {
-    replaced_cover = ends.get(link.replaced_id) else continue  // It's on another branch.
-    ends[link.id] = max(end_of(link.planted_on, months), replaced_cover)
-  }
+data Warranty is Row { planting_id: Int, ends_on: Date }
 
+// Each of these warranties is there already, so this only ever updates. It's written as an insert
+// since that can give thousands of rows their own values at once, whereas an update of a project's
+// rows can't join a list. Those that don't change are skipped, so the database doesn't check its
+// rules on them again.
+fn save_ends(designer: Designer, edit tx: Tx, ends: Map<Int, Date>) {
   _ = tx.insert_all(
     designer.warranties(),
-    ends.map((id, last_day) => Warranty { planting_id: id, ends_on: last_day }),
+    ends.map((planting_id, ends_on) => Warranty { planting_id, ends_on }),
     on_conflict: """
       (project_id, planting_id) do update set ends_on = excluded.ends_on
       where warranty.ends_on <> excluded.ends_on

@@ -1,12 +1,6 @@
 import server/scenarios { day, move_clock }
 import ./scenes { new_site, with_server }
 
-test "a warranty that would end on a day that its month lacks ends with that month" {
-  leap_day = Date { year: 2028, month: 2, day: 29 }
-  expect "{end_of(leap_day, 12)}" == "2029-02-28"
-  expect "{end_of(leap_day, 48)}" == "2032-02-29"
-}
-
 test "an owner sees which plants are covered in which beds, through their last day" with scenarios {
   with_server(() => {
     site = new_site()
