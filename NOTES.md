@@ -61,7 +61,9 @@ These are in the owner's words. A swap is a lone request or one of a package's.
   species. It's saved even if it has obstacles, and a blocked approval leaves it pending.
 - A replacement may be dated in the past, or before the plants that it replaces. Its season is judged
   by that date.
-- An approval's day is that of its `decided_at`, which is taken once it has its project's lock.
+- An approval's day is that of its `decided_at`, which is taken once it has its project's lock. So is
+  the time of a package's other decisions, but a lone request's rejection or withdrawal has the time
+  from before that wait.
 - A package's quotas are judged on today's count, less all that it takes, plus all that it adds. Every
   swap counts as asked, even one with an obstacle, so a quota's `after` may be negative.
 - A package can only take plants that are there already, and not those that it adds. While it's

@@ -10,12 +10,14 @@ import server/owned
 import server/row
 import server/row_ids { Id }
 import server/verbs { Verbs }
-import ./access { Contractor, Designer, Identity, Member, Packages }
+import ./access { Contractor, Designer, Identity, Member, Packages, Requests }
 import ./bodies { NoBody }
+import ./decisions { Filter, Rejection, Status }
+import ./names { Remark }
 import ./package_rules { Facts, Part }
 import ./projects
 import ./quotas
-import ./requests { Explained, Filter, NewRequest, Rejection, Remark, Request, Status }
+import ./requests { Explained, NewRequest, Request }
 import ./swaps { NativeCount }
 import ./units { PlantingDate, Quantity }
 
@@ -44,10 +46,7 @@ fn find(member: Member, edit tx: Tx, id: Int) -> Package {
 
 pub fn find_pending(member: Member, edit tx: Tx, id: Int) -> Package {
   package = find(member, edit tx, id)
-  if package.status != :pending {
-    fail error.conflict("that package is already {package.status}", code: "already_decided")
-  }
-
+  decisions.check_is_pending("package", package.status)
   package
 }
 
@@ -147,9 +146,7 @@ fn list_packages(
   filter: Filter,
   paging: owned.Wanted<100>,
 ) -> Page<Package> {
-  var rows = member.packages()
-  if filter.status is some(status) { rows = rows.where("status = {status}") }
-  tx.page<Package>(rows, "id", paging.page())
+  tx.page<Package>(filter.apply(member.packages()), "id", paging.page())
 }
 
 // ## Sending one
@@ -178,37 +175,19 @@ fn add_package(contractor: Contractor, edit tx: Tx, new: NewPackage) -> Created<
 
 // ## Ending one
 
-fn reject(designer: Designer, edit tx: Tx, id: Int, rejection: Rejection) -> ShownPackage {
+fn reject(designer: Designer, edit tx: Tx, id: Int, sent: Rejection) -> ShownPackage {
   _ = find_pending(designer.member, edit tx, id)
-  now = Clock.now()
-  tx.must_change("""
-    update {designer.packages()}
-    set status = 'rejected', rejection_reason = {rejection.reason},
-      decided_by = {designer.member.account_id}, decided_at = {now}
-    where id = {id}
-    """)
-  tx.must_change("""
-    update {designer.requests()}
-    set status = 'rejected', rejection_reason = {rejection.reason},
-      decided_by = {designer.member.account_id}, decided_at = {now}
-    where package_id = {id}
-    """)
+  (rejection, now) = (decisions.rejection(designer, sent), Clock.now())
+  rejection.save<Packages>(edit tx, designer.packages(), "id = {id}", at: now)
+  rejection.save<Requests>(edit tx, designer.requests(), "package_id = {id}", at: now)
   show_package(designer.member, edit tx, id)
 }
 
 // Another contractor's package gets 404.
 fn withdraw(contractor: Contractor, edit tx: Tx, id: Int, _: NoBody) -> ShownPackage {
   _ = find_pending(contractor.member, edit tx, id)
-  now = Clock.now()
-  tx.must_change("""
-    update {contractor.own_packages()}
-    set status = 'withdrawn', decided_by = {contractor.member.account_id}, decided_at = {now}
-    where id = {id}
-    """)
-  tx.must_change("""
-    update {contractor.own_requests()}
-    set status = 'withdrawn', decided_by = {contractor.member.account_id}, decided_at = {now}
-    where package_id = {id}
-    """)
+  (withdrawal, now) = (decisions.withdrawal(contractor), Clock.now())
+  withdrawal.save<Packages>(edit tx, contractor.own_packages(), "id = {id}", at: now)
+  withdrawal.save<Requests>(edit tx, contractor.own_requests(), "package_id = {id}", at: now)
   show_package(contractor.member, edit tx, id)
 }

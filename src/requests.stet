@@ -13,7 +13,8 @@ import server/verbs { Verbs }
 import ./access { Beds, Contractor, Designer, Identity, Member, Plantings, Requests, SpeciesTable }
 import ./beds { Bed }
 import ./bodies { NoBody }
-import ./names { Storable }
+import ./decisions { Filter, Rejection, Status }
+import ./names { Remark }
 import ./packages
 import ./plantings { Planting }
 import ./projects
@@ -31,9 +32,6 @@ pub fn add_routes(edit router: http.Router<Identity>) {
   router.change("POST /projects/:project/requests/:id/reject", reject)
   router.change("POST /projects/:project/requests/:id/withdraw", withdraw)
 }
-
-pub type Status = pending | approved | rejected | withdrawn
-pub Status is Json, Row
 
 pub data Request is Json, Row {
   id: Id<Requests>,
@@ -60,19 +58,13 @@ pub fn find(member: Member, edit tx: Tx, id: Int) -> Request {
 pub fn find_pending(member: Member, edit tx: Tx, id: Int) -> Request {
   request = find(member, edit tx, id)
   request.check_is_lone()
-  request.check_is_pending()
+  decisions.check_is_pending("request", request.status)
   request
 }
 
 fn Request.check_is_lone(self) {
   if @package_id is some(package_id) {
     fail error.conflict("that request is decided with package {package_id}", code: "in_package")
-  }
-}
-
-fn Request.check_is_pending(self) {
-  if @status != :pending {
-    fail error.conflict("that request is already {@status}", code: "already_decided")
   }
 }
 
@@ -168,26 +160,18 @@ fn review(member: Member, edit tx: Tx, request: Request) -> Reviewed {
 
 // ## Routes
 
-pub data Filter is http.Query { status: Status? = none }
-
 fn list_requests(
   member: Member,
   edit tx: Tx,
   filter: Filter,
   paging: owned.Wanted<100>,
 ) -> Page<Request> {
-  var rows = member.requests()
-  if filter.status is some(status) { rows = rows.where("status = {status}") }
-  tx.page<Request>(rows, "id", paging.page())
+  tx.page<Request>(filter.apply(member.requests()), "id", paging.page())
 }
 
 fn show_request(member: Member, edit tx: Tx, id: Int) -> Reviewed {
   review(member, edit tx, find(member, edit tx, id))
 }
-
-pub type Remark = Storable
-  where not it.is_blank() and it.char_count() <= 2000,
-    "must have 1 to 2,000 characters, and not be blank"
 
 pub data NewRequest is Json {
   planting_id: Int,
@@ -222,28 +206,21 @@ pub fn save(contractor: Contractor, edit tx: Tx, new: NewRequest, package_id: In
     """))
 }
 
-pub data Rejection is Json { reason: Remark }
-
-fn reject(designer: Designer, edit tx: Tx, id: Int, rejection: Rejection) -> Request {
+fn reject(designer: Designer, edit tx: Tx, id: Int, sent: Rejection) -> Request {
   _ = find_pending(designer.member, edit tx, id)
-  tx.must_change("""
-    update {designer.requests()}
-    set status = 'rejected', rejection_reason = {rejection.reason},
-      decided_by = {designer.member.account_id}, decided_at = now()
-    where id = {id}
-    """)
+  decisions.rejection(designer, sent).save<Requests>(edit tx, designer.requests(), "id = {id}")
   find(designer.member, edit tx, id)
 }
 
-// Another contractor's request gets 404.
 fn withdraw(contractor: Contractor, edit tx: Tx, id: Int, _: NoBody) -> Request {
   request = find(contractor.member, edit tx, id)
-  if request.requested_by == contractor.member.account_id { request.check_is_lone() }
-  request.check_is_pending()
-  tx.must_change("""
-    update {contractor.own_requests()}
-    set status = 'withdrawn', decided_by = {contractor.member.account_id}, decided_at = now()
-    where id = {id}
-    """)
+
+  // `in_package` sends the caller to the package, and only the author can withdraw that. So another
+  // contractor gets what they would for a lone request: `already_decided`, or else 404 from the
+  // update, which only reaches their own.
+  is_author = request.requested_by == contractor.member.account_id
+  if is_author { request.check_is_lone() }
+  decisions.check_is_pending("request", request.status)
+  decisions.withdrawal(contractor).save<Requests>(edit tx, contractor.own_requests(), "id = {id}")
   find(contractor.member, edit tx, id)
 }
