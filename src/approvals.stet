@@ -21,28 +21,26 @@ pub fn add_routes(edit router: http.Router<Identity>) {
   router.change("POST /projects/:project/packages/:id/approve", approve_package)
 }
 
-// ## A lone request
-
-type Outcome = approved(Request) | blocked(List<Explained>)
+// How an approval ends, for a request or a package.
+type Outcome<Approved, Obstacle> = approved(Approved) | blocked(Refusal<Obstacle>)
 
 // The same fields as any other error, and the obstacles too.
-data Refusal<T> { error: Literal, code: Literal, obstacles: List<T> }
-Refusal<T: Json> is Json
+data Refusal<Obstacle> { error: Literal, code: Literal = "blocked", obstacles: List<Obstacle> }
+Refusal<Obstacle: Json> is Json
 
-Outcome is http.Reply {
+Outcome<Approved: Json, Obstacle: Json> is http.Reply {
   fn respond(take self) -> http.Response {
     match take self {
-      :approved(request) => http.json(200, json.encode(request))
-      :blocked(obstacles) => {
-        refusal = Refusal { error: "that request can't be approved", code: "blocked", obstacles }
-        http.json(409, json.encode(refusal))
-      }
+      :approved(decided) => http.json(200, json.encode(decided))
+      :blocked(refusal) => http.json(409, json.encode(refusal))
     }
   }
 }
 
+// ## A lone request
+
 // A blocked request stays pending, since a later swap or a change of design may clear its way.
-fn approve(designer: Designer, edit tx: Tx, id: Int, _: NoBody) -> Outcome {
+fn approve(designer: Designer, edit tx: Tx, id: Int, _: NoBody) -> Outcome<Request, Explained> {
   // Only a pending lone request is carried out, with the swap that the rules allowed for its own
   // facts.
   claim before carry_out(_, _, request, swap) {
@@ -65,39 +63,34 @@ fn approve(designer: Designer, edit tx: Tx, id: Int, _: NoBody) -> Outcome {
   }
 
   // A refusal lists all of this request's obstacles, and no others.
-  claim if succeeds and result is :blocked(listed) {
+  claim if succeeds and result is :blocked(refusal) {
     last requests.find(_, _, id) returned request
       and last Request.proposal(request, _, _) returned proposal
-      and listed.map(obstacle => obstacle.code) == proposal.obstacles()
+      and refusal.obstacles.map(obstacle => obstacle.code) == proposal.obstacles()
   }
 
   request = requests.find_pending(designer.member, edit tx, id)
   proposal = request.proposal(designer.member, edit tx)
-  swap = proposal.allow() else return :blocked(requests.explain(proposal))
+  swap = proposal.allow() else {
+    obstacles = requests.explain(proposal)
+    return :blocked(Refusal { error: "that request can't be approved", obstacles })
+  }
+
   :approved(carry_out(designer, edit tx, request, swap))
 }
 
 // ## A package
 
-type PackageOutcome = approved(ShownPackage) | blocked(List<RequestObstacle>)
-
 data RequestObstacle is Json { request_id: Int, obstacle: format.Flat<Explained> }
-
-PackageOutcome is http.Reply {
-  fn respond(take self) -> http.Response {
-    match take self {
-      :approved(package) => http.json(200, json.encode(package))
-      :blocked(obstacles) => {
-        refusal = Refusal { error: "that package can't be approved", code: "blocked", obstacles }
-        http.json(409, json.encode(refusal))
-      }
-    }
-  }
-}
 
 // A quota may be unmet between two of its swaps. Nobody sees that, since they're one transaction,
 // and the database checks its rules at the commit.
-fn approve_package(designer: Designer, edit tx: Tx, id: Int, _: NoBody) -> PackageOutcome {
+fn approve_package(
+  designer: Designer,
+  edit tx: Tx,
+  id: Int,
+  _: NoBody,
+) -> Outcome<ShownPackage, RequestObstacle> {
   // Only a pending package with no obstacle is carried out. Its requests go in turn, each with a
   // swap that's safe for it.
   claim before carry_out(_, _, request, swap) {
@@ -121,7 +114,11 @@ fn approve_package(designer: Designer, edit tx: Tx, id: Int, _: NoBody) -> Packa
 
   _ = packages.find_pending(designer.member, edit tx, id)
   facts = packages.gather_facts(designer.member, edit tx, id)
-  allowed = facts.allow() else return :blocked(list_obstacles(facts))
+  allowed = facts.allow() else {
+    obstacles = list_obstacles(facts)
+    return :blocked(Refusal { error: "that package can't be approved", obstacles })
+  }
+
   for at, part in facts.parts {
     invariant carry_out.calls.size == at
 

@@ -21,7 +21,7 @@ import ./packages
 import ./plantings
 import ./projects
 import ./quotas
-import ./requests
+import ./request_routes
 import ./reschedules
 import ./species
 import ./warranties
@@ -35,7 +35,7 @@ fn add_routes(edit router: http.Router<Identity>) {
   plantings.add_routes(edit router)
   reschedules.add_routes(edit router)
   quotas.add_routes(edit router)
-  requests.add_routes(edit router)
+  request_routes.add_routes(edit router)
   packages.add_routes(edit router)
   approvals.add_routes(edit router)
   router.health("/healthz", () => true)

@@ -1,21 +1,15 @@
-// A contractor asks to replace some of a planting with another species. The request is pending
-// until a designer decides it or its author withdraws it, and after that it never changes.
+// A contractor asks to replace some of a planting with another species. This finds, judges and
+// saves such a request, alone or for a package. request_routes.stet has its routes.
 import error
-import format
 import json { Json }
 import sql { Row }
-import server/db { Page, Tx }
-import server/http { Created }
-import server/owned
+import server/db { Tx }
 import server/row
 import server/row_ids { Id }
-import server/verbs { Verbs }
-import ./access { Beds, Contractor, Designer, Identity, Member, Plantings, Requests, SpeciesTable }
+import ./access { Beds, Contractor, Member, Plantings, Requests, SpeciesTable }
 import ./beds { Bed }
-import ./bodies { NoBody }
-import ./decisions { Filter, Rejection, Status }
+import ./decisions { Status }
 import ./names { Remark }
-import ./packages
 import ./plantings { Planting }
 import ./projects
 import ./quotas
@@ -24,14 +18,6 @@ import ./species { Species }
 import ./swaps { NativeCount, Obstacle, Proposal }
 import ./units { PlantingDate, Quantity }
 import ./warranties
-
-pub fn add_routes(edit router: http.Router<Identity>) {
-  router.query("GET /projects/:project/requests", list_requests)
-  router.change("POST /projects/:project/requests", add_request)
-  router.query("GET /projects/:project/requests/:id", show_request)
-  router.change("POST /projects/:project/requests/:id/reject", reject)
-  router.change("POST /projects/:project/requests/:id/withdraw", withdraw)
-}
 
 pub data Request is Json, Row {
   id: Id<Requests>,
@@ -62,7 +48,7 @@ pub fn find_pending(member: Member, edit tx: Tx, id: Int) -> Request {
   request
 }
 
-fn Request.check_is_lone(self) {
+pub fn Request.check_is_lone(self) {
   if @package_id is some(package_id) {
     fail error.conflict("that request is decided with package {package_id}", code: "in_package")
   }
@@ -143,35 +129,7 @@ pub fn explain(proposal: Proposal) -> List<Explained> {
   proposal.obstacles().map(code => Explained { code, message: proposal.explain(code) })
 }
 
-// Only a pending request has obstacles. They aren't stored, since other decisions change them.
-data Reviewed is Json { request: format.Flat<Request>, obstacles: List<Explained>? }
-
-fn review(member: Member, edit tx: Tx, request: Request) -> Reviewed {
-  obstacles = if request.status != :pending {
-    none
-  } else if request.package_id is some(package_id) {
-    explain(packages.gather_facts(member, edit tx, package_id).proposal_for(request))
-  } else {
-    explain(request.proposal(member, edit tx))
-  }
-
-  Reviewed { request: format.Flat(request), obstacles }
-}
-
-// ## Routes
-
-fn list_requests(
-  member: Member,
-  edit tx: Tx,
-  filter: Filter,
-  paging: owned.Wanted<100>,
-) -> Page<Request> {
-  tx.page<Request>(filter.apply(member.requests()), "id", paging.page())
-}
-
-fn show_request(member: Member, edit tx: Tx, id: Int) -> Reviewed {
-  review(member, edit tx, find(member, edit tx, id))
-}
+// ## Saving one
 
 pub data NewRequest is Json {
   planting_id: Int,
@@ -179,11 +137,6 @@ pub data NewRequest is Json {
   quantity: Quantity,
   planted_on: PlantingDate,
   note: Remark? = none,
-}
-
-fn add_request(contractor: Contractor, edit tx: Tx, new: NewRequest) -> Created<Reviewed> {
-  request = save(contractor, edit tx, new, package_id: none)
-  Created(review(contractor.member, edit tx, request))
 }
 
 // It's saved even if it has obstacles, since the designer may change what stands in its way.
@@ -204,23 +157,4 @@ pub fn save(contractor: Contractor, edit tx: Tx, new: NewRequest, package_id: In
       {package_id})
     returning *
     """))
-}
-
-fn reject(designer: Designer, edit tx: Tx, id: Int, sent: Rejection) -> Request {
-  _ = find_pending(designer.member, edit tx, id)
-  decisions.rejection(designer, sent).save<Requests>(edit tx, designer.requests(), "id = {id}")
-  find(designer.member, edit tx, id)
-}
-
-fn withdraw(contractor: Contractor, edit tx: Tx, id: Int, _: NoBody) -> Request {
-  request = find(contractor.member, edit tx, id)
-
-  // `in_package` sends the caller to the package, and only the author can withdraw that. So another
-  // contractor gets what they would for a lone request: `already_decided`, or else 404 from the
-  // update, which only reaches their own.
-  is_author = request.requested_by == contractor.member.account_id
-  if is_author { request.check_is_lone() }
-  decisions.check_is_pending("request", request.status)
-  decisions.withdrawal(contractor).save<Requests>(edit tx, contractor.own_requests(), "id = {id}")
-  find(contractor.member, edit tx, id)
 }
