@@ -11,15 +11,15 @@ import server/verbs { Verbs }
 import ./access { Account, Designer, Identity, Member, Projects }
 import ./bodies { NoBody }
 import ./names { Name }
-import ./repeats
+import ./resends
 import ./units { Months }
 
 pub fn add_routes(edit router: http.Router<Identity>) {
   router.read("GET /projects", list_projects)
-  repeats.change(edit router, "POST /projects", add_project, is_on_project)
+  resends.change(edit router, "POST /projects", add_project, is_on_project)
   router.query("GET /projects/:project", show_project)
   router.query("GET /projects/:project/members", list_members)
-  repeats.change(edit router, "PUT /projects/:project/members/:account_id", add_member, is_member)
+  resends.change(edit router, "PUT /projects/:project/members/:account_id", add_member, is_member)
   router.change("DELETE /projects/:project/members/:account_id", remove_member)
 }
 

@@ -10,13 +10,13 @@ import server/row
 import server/verbs { Verbs }
 import ./access { Designer, Identity, Member }
 import ./bodies { NoBody }
-import ./repeats
+import ./resends
 import ./species { Species }
 import ./units { Quantity }
 
 pub fn add_routes(edit router: http.Router<Identity>) {
   router.query("GET /projects/:project/quotas", list_quotas)
-  repeats.change(edit router, "PUT /projects/:project/quotas/:species_id", set_quota, has_quota)
+  resends.change(edit router, "PUT /projects/:project/quotas/:species_id", set_quota, has_quota)
   router.change("DELETE /projects/:project/quotas/:species_id", remove_quota)
 }
 

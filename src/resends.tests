@@ -2,11 +2,11 @@
 import tasks
 import server/scenarios { Reply, TestClient, day, move_clock }
 import server/test_db
-import ./writes { Write }
 import ./scenes {
   Garden, add_person, new_site, new_garden, new_natives, obstacles, package_body, request_body,
   with_server,
 }
+import ./writes { Write }
 
 with scenarios
 
