@@ -8,7 +8,7 @@ import server/row
 import server/verbs { Verbs }
 import ./access { Account, Identity, Role }
 import ./bodies { NoBody }
-import ./names { Name }
+import ./texts { Name }
 
 pub fn add_routes(edit router: http.Router<Identity>) {
   router.read("GET /accounts", list_accounts)

@@ -9,7 +9,7 @@ import server/row
 import server/row_ids { Id }
 import server/verbs { Verbs }
 import ./access { Beds, Designer, Identity, Member }
-import ./names { Name }
+import ./texts { Name }
 import ./units { Centimeters }
 
 pub fn add_routes(edit router: http.Router<Identity>) {

@@ -2,7 +2,8 @@
 // work out.
 import sql { Row }
 import time { Date }
-import ./units { Months, PlantingDate }
+import ./dates { PlantingDate }
+import ./units { Months }
 
 pub fn end_of_term(planted_on: PlantingDate, months: Months) -> Date {
   claim never panics

@@ -1,7 +1,23 @@
-// How far from today a planting date may be. One that's further off is probably a mistyped year.
+// The limits on a planting date. One that's too far from today is probably a mistyped year.
+import error
 import time { Date }
 
-// Both ends are included.
+// The upper limit leaves room for the longest warranty.
+pub type PlantingDate = Date where 1900 <= it.year <= 2999, "must be in the years 1900 to 2999"
+
+// A designer's date may be old, since a site has existing plants. It's read as a plain Date, so
+// that a year such as 3027 gets `date_too_far` too. That means giving PlantingDate's message here,
+// as a `where` can't share it. A test keeps the two alike.
+pub fn check_designers_date(date: Date, now: Moment) -> PlantingDate {
+  if date > window_at(now).latest {
+    refusal = error.bad_request("must be at most five years ahead", code: "date_too_far")
+    fail error.with_field(refusal, "planted_on")
+  }
+
+  error.check_field("planted_on", PlantingDate.of(date), "must be in the years 1900 to 2999")
+}
+
+// The dates that a replacement may have. Both ends are included.
 pub data Window { earliest: Date, latest: Date }
 
 pub fn window_at(now: Moment) -> Window {

@@ -1,4 +1,3 @@
-// How far from today a planting date may be.
 import tasks
 import server/scenarios
 import ./scenes {
@@ -137,6 +136,9 @@ test "a designer's planting may be old, but not more than five years ahead" {
     too_old = planting_body(garden.bed, garden.aster, 1, "1899-12-31")
     expect garden.site.designer.post("{garden.site.path}/plantings", too_old).body
       == `{"error":"planted_on: must be in the years 1900 to 2999","field":"planted_on"}`
+    asked = request_body(garden.asters, garden.sedge, 1, "1899-12-31")
+    expect garden.site.contractor.post("{garden.site.path}/requests", asked).text_at("error")
+      == "planted_on: must be in the years 1900 to 2999"
 
     set_clock("2028-02-29T09:00:00Z")
     expect_planting_saved(garden, "2033-02-28")

@@ -6,7 +6,7 @@ import sql { Row }
 import server/db { Tx }
 import server/http
 import ./access { Contractor, Designer }
-import ./names { Remark }
+import ./texts { Remark }
 
 pub type Status = pending | approved | rejected | withdrawn
 pub Status is Json, Row

@@ -34,7 +34,7 @@ pub data Facts {
 
 // Every swap counts as asked, even one that has an obstacle.
 pub fn Facts.lost(self, species_id: Int) -> Int {
-  claim result == taken_of(@parts, species_id) - added_of(@parts, species_id)
+  claim result == taken_of_species(@parts, species_id) - added_of_species(@parts, species_id)
 
   taken = @plants_where(part => part.replaced_species_id == species_id)
   added = @plants_where(part => part.request.species_id == species_id)
@@ -112,7 +112,7 @@ fn Facts.allow_part(self, part: Part) -> Swap? {
 // The counts are judged for the whole package, and the rest for each request.
 pub spec fn Facts.has_obstacle(self, part: Part, obstacle: Obstacle) -> Bool {
   match obstacle {
-    :already_replaced => taken_from(@parts, part.request.planting_id) > part.remaining
+    :already_replaced => taken_from_planting(@parts, part.request.planting_id) > part.remaining
     :below_quota => @natives.get(part.replaced_species_id) is some(count)
       and count_after(@parts, part.replaced_species_id, count.plants) < count.minimum
     :out_of_season => not is_in_season(part)
@@ -140,7 +140,7 @@ pub spec fn Facts.is_safe(self, part: Part, swap: Swap) -> Bool {
     and part.spread_cm <= part.spacing_cm
     and swap.approved_at == @now
     and dates.is_within_five_years(swap.planted_on, time.date(@now))
-    and swap.left_in_place + taken_from(@parts, part.request.planting_id) == part.remaining
+    and swap.left_in_place + taken_from_planting(@parts, part.request.planting_id) == part.remaining
     and swap.covered_through >= part.covered_through
     and swap.covered_through >= full_term
     and (swap.covered_through == part.covered_through or swap.covered_through == full_term)
@@ -151,17 +151,17 @@ spec fn is_in_season(part: Part) -> Bool {
 }
 
 spec fn count_after(parts: [Part], species_id: Int, before: Int) -> Int {
-  before - taken_of(parts, species_id) + added_of(parts, species_id)
+  before - taken_of_species(parts, species_id) + added_of_species(parts, species_id)
 }
 
-spec fn taken_from(parts: [Part], planting_id: Int) -> Int {
+spec fn taken_from_planting(parts: [Part], planting_id: Int) -> Int {
   parts.sum(part => if part.request.planting_id == planting_id { part.request.quantity } else { 0 })
 }
 
-spec fn taken_of(parts: [Part], species_id: Int) -> Int {
+spec fn taken_of_species(parts: [Part], species_id: Int) -> Int {
   parts.sum(part => if part.replaced_species_id == species_id { part.request.quantity } else { 0 })
 }
 
-spec fn added_of(parts: [Part], species_id: Int) -> Int {
+spec fn added_of_species(parts: [Part], species_id: Int) -> Int {
   parts.sum(part => if part.request.species_id == species_id { part.request.quantity } else { 0 })
 }

@@ -12,14 +12,15 @@ import server/row_ids { Id }
 import server/verbs { Verbs }
 import ./access { Contractor, Designer, Identity, Member, Packages, Requests }
 import ./bodies { NoBody }
+import ./dates { PlantingDate }
 import ./decisions { Filter, Rejection, Status }
-import ./names { Remark }
 import ./package_rules { Facts, Part }
 import ./projects
 import ./quotas
 import ./requests { Explained, NewRequest, Request }
 import ./swaps { NativeCount }
-import ./units { PlantingDate, Quantity }
+import ./texts { Remark }
+import ./units { Quantity }
 
 pub fn add_routes(edit router: http.Router<Identity>) {
   router.query("GET /projects/:project/packages", list_packages)
@@ -55,9 +56,7 @@ pub fn find_pending(member: Member, edit tx: Tx, id: Int) -> Package {
 pub fn gather_facts(member: Member, edit tx: Tx, id: Int) -> Facts {
   // It's judged by the time at which it's looked at, and by the project's term.
   claim if succeeds { Clock.now returned result.now }
-  claim if succeeds {
-    any projects.show_project returned project { project.warranty_months == result.warranty_months }
-  }
+  claim if succeeds { projects.term returned result.warranty_months }
 
   parts = tx.all<Part>("""
     select request.*, species.season_start, species.season_end, species.spread_cm, bed.spacing_cm,
@@ -75,7 +74,7 @@ pub fn gather_facts(member: Member, edit tx: Tx, id: Int) -> Facts {
     (quota.species_id, NativeCount { plants: quota.plants, minimum: quota.minimum })
   })
 
-  warranty_months = projects.show_project(member, edit tx).warranty_months
+  warranty_months = projects.term(member, edit tx)
   Facts { parts, natives, warranty_months, now: Clock.now() }
 }
 

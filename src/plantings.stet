@@ -13,10 +13,10 @@ import ./access { Designer, Identity, Member, Plantings }
 import ./beds
 import ./bodies { NoBody }
 import ./cover
-import ./dates
+import ./dates { PlantingDate }
 import ./projects
 import ./species
-import ./units { PlantingDate, Quantity }
+import ./units { Quantity }
 import ./warranties
 
 pub fn add_routes(edit router: http.Router<Identity>) {
@@ -39,6 +39,10 @@ pub data Planting is Json, Row {
   original_id: Int?,
 }
 
+pub fn find(member: Member, edit tx: Tx, id: Int) -> Planting {
+  error.found(tx.find<Planting>(member.plantings(), id))
+}
+
 data Filter is http.Query { species_id: Int? = none }
 
 fn list_plantings(
@@ -52,24 +56,12 @@ fn list_plantings(
   tx.page<Planting>(rows, "id", paging.page())
 }
 
-pub fn show_planting(member: Member, edit tx: Tx, id: Int) -> Planting {
-  error.found(tx.find<Planting>(member.plantings(), id))
-}
+fn show_planting(member: Member, edit tx: Tx, id: Int) -> Planting { find(member, edit tx, id) }
 
 data NewPlanting is Json { bed_id: Int, species_id: Int, planted_on: Date, quantity: Quantity }
 
-// An old date is accepted, since a site has existing plants.
-pub fn check_date(date: Date, now: Moment) -> PlantingDate {
-  if date > dates.window_at(now).latest {
-    refusal = error.bad_request("must be at most five years ahead", code: "date_too_far")
-    fail error.with_field(refusal, "planted_on")
-  }
-
-  error.check_field("planted_on", PlantingDate.of(date), "must be in the years 1900 to 2999")
-}
-
 fn add_planting(designer: Designer, edit tx: Tx, new: NewPlanting) -> Created<Planting> {
-  planted_on = check_date(new.planted_on, Clock.now())
+  planted_on = dates.check_designers_date(new.planted_on, Clock.now())
   member = designer.member
   _ = tx.find<beds.Bed>(member.beds(), new.bed_id) else fail error.not_found("there's no such bed")
   _ = tx.find<species.Species>(member.species(), new.species_id)
@@ -80,7 +72,7 @@ fn add_planting(designer: Designer, edit tx: Tx, new: NewPlanting) -> Created<Pl
     values ({new.bed_id}, {new.species_id}, {planted_on}, {new.quantity}, {new.quantity})
     returning *
     """))
-  months = projects.show_project(member, edit tx).warranty_months
+  months = projects.term(member, edit tx)
   warranties.record(designer, edit tx, planting.id, cover.end_of_term(planted_on, months))
   Created(planting)
 }

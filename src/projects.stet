@@ -10,8 +10,8 @@ import server/row_ids { Id }
 import server/verbs { Verbs }
 import ./access { Account, Designer, Identity, Member, Projects }
 import ./bodies { NoBody }
-import ./names { Name }
 import ./resends
+import ./texts { Name }
 import ./units { Months }
 
 pub fn add_routes(edit router: http.Router<Identity>) {
@@ -30,6 +30,19 @@ pub data Project is Json, Row {
   name: Text,
   warranty_months: Months,
   created_at: Moment,
+}
+
+fn find(member: Member, edit tx: Tx) -> Project {
+  row.required(tx.one<Project>("select * from {member.projects()}"))
+}
+
+// How long the warranties in this member's project run for.
+pub fn term(member: Member, edit tx: Tx) -> Months {
+  claim if succeeds {
+    any find returned project { project.warranty_months == result }
+  }
+
+  find(member, edit tx).warranty_months
 }
 
 fn list_projects(caller: SignedIn<Identity>, paging: owned.Wanted<100>) -> Page<Project> {
@@ -54,9 +67,7 @@ fn is_on_project(
   tx.find<Project>(access.projects_of(caller), created.id) is not none
 }
 
-pub fn show_project(member: Member, edit tx: Tx) -> Project {
-  row.required(tx.one<Project>("select * from {member.projects()}"))
-}
+fn show_project(member: Member, edit tx: Tx) -> Project { find(member, edit tx) }
 
 fn list_members(member: Member, edit tx: Tx, paging: owned.Wanted<100>) -> Page<Account> {
   tx.page<Account>(member.people(), "name, id", paging.page())

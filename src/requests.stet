@@ -8,15 +8,16 @@ import server/row
 import server/row_ids { Id }
 import ./access { Beds, Contractor, Member, Plantings, Requests, SpeciesTable }
 import ./beds { Bed }
+import ./dates { PlantingDate }
 import ./decisions { Status }
-import ./names { Remark }
 import ./plantings { Planting }
 import ./projects
 import ./quotas
 import ./seasons { Season }
 import ./species { Species }
 import ./swaps { NativeCount, Obstacle, Proposal }
-import ./units { PlantingDate, Quantity }
+import ./texts { Remark }
+import ./units { Quantity }
 import ./warranties
 
 pub data Request is Json, Row {
@@ -88,9 +89,7 @@ pub fn Request.proposal(self, member: Member, edit tx: Tx) -> Proposal {
   // So is the cover, and the term is the project's.
   claim if succeeds {
     warranties.last_day(_, _, @planting_id) returned result.covered_through
-      and any projects.show_project returned project {
-        project.warranty_months == result.warranty_months
-      }
+      and projects.term returned result.warranty_months
   }
 
   planting = row.required(tx.find<Planting>(member.plantings(), @planting_id))
@@ -99,7 +98,7 @@ pub fn Request.proposal(self, member: Member, edit tx: Tx) -> Proposal {
   Proposal {
     quantity: @quantity,
     planted_on: @planted_on,
-    warranty_months: projects.show_project(member, edit tx).warranty_months,
+    warranty_months: projects.term(member, edit tx),
     now: Clock.now(),
     season: replacement.season(),
     spread_cm: replacement.spread_cm,

@@ -2,9 +2,9 @@
 // (swaps.stet), or rescheduling would be a way round that. These use no database either.
 import time { Date }
 import ./cover
-import ./dates
+import ./dates { PlantingDate }
 import ./seasons { Season }
-import ./units { Months, PlantingDate }
+import ./units { Months }
 
 pub data Move {
   to: PlantingDate,

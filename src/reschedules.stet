@@ -8,6 +8,7 @@ import server/http
 import server/row
 import server/verbs { Verbs }
 import ./access { Designer, Identity, Member }
+import ./dates
 import ./plantings { Planting }
 import ./projects
 import ./reschedule_rules { Move, Obstacle, Replacement }
@@ -31,12 +32,12 @@ fn reschedule(designer: Designer, edit tx: Tx, id: Int, new: NewDate) -> Plantin
   claim never uses access.Designer.requests
   claim never uses access.Designer.packages
 
-  to = plantings.check_date(new.planted_on, Clock.now())
+  to = dates.check_designers_date(new.planted_on, Clock.now())
   member = designer.member
-  planting = plantings.show_planting(member, edit tx, id)
+  planting = plantings.find(member, edit tx, id)
   move = Move {
     to,
-    warranty_months: projects.show_project(member, edit tx).warranty_months,
+    warranty_months: projects.term(member, edit tx),
     replacement: as_replacement(member, edit tx, planting),
   }
 

@@ -11,8 +11,8 @@ import server/row
 import server/row_ids { Id }
 import server/verbs { Verbs }
 import ./access { Designer, Identity, Member, SpeciesTable }
-import ./names { Name }
 import ./seasons { MonthDay, Season }
+import ./texts { Name }
 import ./units { Centimeters }
 
 pub fn add_routes(edit router: http.Router<Identity>) {

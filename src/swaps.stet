@@ -2,9 +2,9 @@
 import json { Json }
 import time { Date }
 import ./cover
-import ./dates
+import ./dates { PlantingDate }
 import ./seasons { Season }
-import ./units { Centimeters, Months, PlantingDate, Quantity }
+import ./units { Centimeters, Months, Quantity }
 
 // Some plants of one planting, and the other species that would take their places one for one.
 pub data Proposal {

@@ -1,4 +1,3 @@
-// Text that people write.
 import json
 import server/scenarios { Reply, checkpoint }
 import ./scenes { new_garden, request_body, species_body, turn, with_server }
