@@ -1,7 +1,7 @@
 import server/scenarios { Reply, anonymous }
 import server/two_worlds
 import ./scenes {
-  Ending, Garden, new_garden, planting_body, request_body, species_body, turn, with_server,
+  Ending, Garden, new_garden, new_swap, planting_body, request_body, species_body, with_server,
 }
 
 with scenarios
@@ -22,7 +22,7 @@ fn work_on(garden: Garden, guest_id: Str, is_first_way: Bool) -> Reply {
   expect site.set_quota(if is_first_way { garden.aster } else { garden.sedge }, 1).status() == 200
   (one, two) =
     (site.ask(planting, garden.sedge, 1, date), site.ask(garden.asters, species, count, date))
-  package = site.ask_together([turn(count - 1, planting, garden.aster, date)])
+  package = site.ask_together([new_swap(planting, garden.aster, count - 1, date)])
   if is_first_way {
     expect site.end(package, :withdrawn).status() == 200
     expect site.designer.put("{site.path}/members/{guest_id}", "").status() == 204
@@ -47,7 +47,7 @@ fn probe(park: Garden, id: Int) {
     _ = site.contractor.post("{path}/requests", body)
   }
 
-  for swap in [turn(1, id, park.sedge), turn(1, park.asters, id)] { _ = site.send([swap]) }
+  for swap in [new_swap(id, park.sedge, 1), new_swap(park.asters, id, 1)] { _ = site.send([swap]) }
   for decided in ["{path}/requests/{id}", "{path}/packages/{id}"] {
     _ = site.approve(decided)
     for ending in Ending.all { _ = site.end(decided, ending) }

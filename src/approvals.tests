@@ -1,7 +1,7 @@
 import tasks
 import server/scenarios { Reply }
 import ./scenes {
-  Ending, Garden, Site, new_garden, new_natives, obstacles, species_body, turn, with_server,
+  Ending, Site, items, new_garden, new_natives, new_swap, obstacles, species_body, with_server,
 }
 
 with scenarios
@@ -154,16 +154,6 @@ table Correction  | obstacle: Str {
   tighter_spacing | "too_wide"
 }
 
-fn correct(garden: Garden, correction: Correction) -> Reply {
-  site = garden.site
-  (sedge, bed) = ("{site.path}/species/{garden.sedge}", "{site.path}/beds/{garden.bed}")
-  match correction {
-    :shorter_season => site.designer.put(sedge, species_body("Sedge", 40, "03-01", "04-30"))
-    :wider_spread => site.designer.put(sedge, species_body("Sedge", 61))
-    :tighter_spacing => site.designer.put(bed, `{"name":"Border","spacing_cm":39}`)
-  }
-}
-
 test "a request that's still pending after a correction is judged by that correction" {
   correction = each(Correction.all)
   with_server(() => {
@@ -175,7 +165,12 @@ test "a request that's still pending after a correction is judged by that correc
       () => tasks.all(
         () => site.approve(request),
         () => {
-          expect correct(garden, correction).status() == 200
+          match correction {
+            :shorter_season => garden.correct_sedge(end: "04-30")
+            :wider_spread => garden.correct_sedge(spread_cm: 61)
+            :tighter_spacing => garden.correct_bed(spacing_cm: 39)
+          }
+
           site.owner.get(request).text_at("status")
         },
       ),
@@ -239,11 +234,11 @@ fn placed_obstacles(site: Site, package: Str) -> List<(Int, Text)> {
   (refusal, paths) = (site.approve(package), site.requests_in(package))
   expect refusal.status() == 409 and refusal.text_at("code") == "blocked"
   site.expect_whole(package, "pending")
-  List.filled_by(refusal.int_at("obstacles.size"), i => {
-    request = "{site.path}/requests/{refusal.int_at("obstacles.{i}.request_id")}"
-    expect site.owner.get(request).contains(refusal.text_at("obstacles.{i}.message"))
+  items(refusal, "obstacles").map(obstacle => {
+    request = "{site.path}/requests/{obstacle.int_at("request_id")}"
+    expect site.owner.get(request).contains(obstacle.text_at("message"))
     place = paths.find(request) else panic("that isn't one of the package's requests")
-    (Int(place), refusal.text_at("obstacles.{i}.code"))
+    (Int(place), obstacle.text_at("code"))
   })
 }
 
@@ -275,9 +270,9 @@ test "a package that leaves too few of a native is blocked, until the quota is l
     natives = new_natives()
     site = natives.site
     package = site.ask_together([
-      turn(6, natives.asters, natives.fern),
-      turn(4, natives.asters, natives.sedge),
-      turn(6, natives.ferns, natives.aster),
+      new_swap(natives.asters, natives.fern, 6),
+      new_swap(natives.asters, natives.sedge, 4),
+      new_swap(natives.ferns, natives.aster, 6),
     ])
     expect site.quotas_in(package) == [[natives.aster, 10, 10, 6], [natives.fern, 10, 10, 10]]
     expect placed_obstacles(site, package) == [(0, "below_quota"), (1, "below_quota")]
@@ -299,13 +294,13 @@ test "a package may share out all of a planting, and no more" {
     natives = new_natives()
     site = natives.site
     natives.lift_quotas()
-    six = turn(6, natives.asters, natives.sedge)
-    too_many = site.ask_together([six, turn(5, natives.asters, natives.fern)])
+    six = new_swap(natives.asters, natives.sedge, 6)
+    too_many = site.ask_together([six, new_swap(natives.asters, natives.fern, 5)])
     expect placed_obstacles(site, too_many) == [(0, "already_replaced"), (1, "already_replaced")]
     expect site.end(too_many, :withdrawn).status() == 200
     site.expect_whole(too_many, "withdrawn")
 
-    exact = site.ask_together([six, turn(4, natives.asters, natives.fern)])
+    exact = site.ask_together([six, new_swap(natives.asters, natives.fern, 4)])
     expect site.approve(exact).status() == 200
     expect site.covered() == [
       "10 Fern in Shade to 2028-04-01",
@@ -321,9 +316,9 @@ test "any obstacle blocks a whole package, and each is listed with its request" 
     site = natives.site
     natives.lift_quotas()
     package = site.ask_together([
-      turn(2, natives.asters, natives.sedge),
-      turn(2, natives.asters, site.add_species("Phlox"), "2027-07-01"),
-      turn(2, natives.ferns, site.add_all_year("Itea", spread_cm: 90), "2072-04-15"),
+      new_swap(natives.asters, natives.sedge, 2),
+      new_swap(natives.asters, site.add_species("Phlox"), 2, "2027-07-01"),
+      new_swap(natives.ferns, site.add_all_year("Itea", spread_cm: 90), 2, "2072-04-15"),
     ])
     expect placed_obstacles(site, package)
       == [(1, "out_of_season"), (2, "too_wide"), (2, "date_too_far")]
@@ -336,8 +331,8 @@ test "a package's five years run from the day of its approval" {
     natives = new_natives()
     site = natives.site
     package = site.ask_together([
-      turn(10, natives.asters, natives.fern, "2032-01-07"),
-      turn(10, natives.ferns, natives.aster, "2022-01-07"),
+      new_swap(natives.asters, natives.fern, 10, "2032-01-07"),
+      new_swap(natives.ferns, natives.aster, 10, "2022-01-07"),
     ])
     expect placed_obstacles(site, package) == [(0, "date_too_far")]
     scenes.set_clock("2027-01-08T00:00:00Z")
@@ -361,15 +356,13 @@ test "a package of 200 swaps clears a shortage, and each warranty follows its ow
     first = site.contractor.get("{site.path}/plantings?species_id={phlox}")
     second =
       site.contractor.get("{site.path}/plantings?species_id={phlox}&after={first.text_at("next")}")
-    found = [first, second].flat_map(page => {
-      List.filled_by(page.int_at("items.size"), i => page.int_at("items.{i}.id"))
-    })
-
+    found = [first, second].flat_map(page => items(page).map(item => item.int_at("id")))
     expect found == entered
-    swaps = found.map(planting => turn(5, planting, natives.sedge))
-      + [turn(4, ferns, natives.sedge, "2027-03-01")]
+    swaps = found.map(planting => new_swap(planting, natives.sedge, 5))
+      + [new_swap(ferns, natives.sedge, 4, "2027-03-01")]
     approved = site.approve(site.ask_together(swaps))
-    expect List.filled_by(200, i => approved.int_at("requests.{i}.planting_id")) == found + [ferns]
+    expect items(approved, "requests").map(request => request.int_at("planting_id"))
+      == found + [ferns]
 
     var page = site.owner.get("{site.path}/warranties"), lines = site.covered()
     for _ in 0..2 {
@@ -392,8 +385,8 @@ test "a package and a request that would each pass alone can't break a quota tog
     site = natives.site
     _ = site.set_quota(natives.aster, 6)
     package = site.ask_together([
-      turn(2, natives.asters, natives.sedge),
-      turn(1, natives.asters, natives.fern),
+      new_swap(natives.asters, natives.sedge, 2),
+      new_swap(natives.asters, natives.fern, 1),
     ])
     lone = site.ask(natives.asters, natives.sedge, 2, "2027-04-15")
     refusal = race(site, package, lone)
@@ -431,7 +424,7 @@ test "a quota that's raised during a package's approval still holds" {
     natives = new_natives()
     site = natives.site
     natives.lift_quotas()
-    package = site.ask_together(List.filled(2, turn(2, natives.asters, natives.sedge)))
+    package = site.ask_together(List.filled(2, new_swap(natives.asters, natives.sedge, 2)))
     (approval, raise) = simulate(
       only: [],
       () => tasks.all(() => site.approve(package), () => site.set_quota(natives.aster, 7)),
@@ -500,7 +493,7 @@ test "what a contractor asked for can be approved after they've left the project
       (garden.site.add_member("carl", "contractor"), garden.site.add_member("dana", "designer"))
     site = Site { ..garden.site, contractor: carl.client, designer: dana.client }
     lone = site.ask(garden.asters, garden.sedge, 4, "2027-04-15")
-    package = site.ask_together([turn(2, garden.asters, garden.sedge)])
+    package = site.ask_together([new_swap(garden.asters, garden.sedge, 2)])
     expect site.designer.delete("{site.path}/members/{carl.id}").status() == 204
 
     for asked in [lone, package] {
@@ -530,7 +523,7 @@ test "a refusal says whether a request or a package was blocked, and a package's
     for (asked, noun, obstacle) in [
       (site.ask(garden.asters, itea, 4, "2027-04-15"), "request", copy too_wide),
       (
-        site.ask_together([turn(4, garden.asters, itea)]),
+        site.ask_together([new_swap(garden.asters, itea, 4)]),
         "package",
         `{"request_id":2,` + too_wide[1..],
       ),

@@ -1,7 +1,7 @@
 // A write has to use all of its body, or refuse it.
 import server/scenarios { TestClient }
 import server/test_db
-import ./scenes { Garden, add_person, admin, new_garden, turn, with_server }
+import ./scenes { Garden, add_person, admin, new_garden, new_swap, with_server }
 import ./writes { Write }
 
 with scenarios
@@ -13,7 +13,7 @@ test "an approval or a withdrawal that's sent a body is refused, and decides not
     (garden, outsider) = (new_garden(), add_person("bo", "designer").client)
     site = garden.site
     asked = if each(false, true) {
-      site.ask_together([turn(4, garden.asters, garden.sedge)])
+      site.ask_together([new_swap(garden.asters, garden.sedge, 4)])
     } else {
       site.ask(garden.asters, garden.sedge, 4)
     }

@@ -2,7 +2,7 @@ import sql
 import server/scenarios
 import server/test_db
 import ./main
-import ./scenes { Garden, new_garden, set_clock, species_body, turn, with_server }
+import ./scenes { Garden, items, new_garden, new_swap, set_clock, with_server }
 
 with scenarios
 
@@ -20,7 +20,7 @@ fn send(statement: sql.Statement) {
 test "the database refuses writes that break the rules" {
   with_server(() => {
     garden = new_garden()
-    _ = garden.site.approve(garden.site.ask(garden.asters, garden.sedge, 4))
+    _ = garden.site.swap(garden.asters, garden.sedge, 4)
     _ = garden.site.set_quota(garden.aster, 5)
 
     expect_refused("fewer of a required native", "update quota set minimum = 7")
@@ -95,20 +95,14 @@ fn with_pending_request(scene: fn(Garden)) {
   })
 }
 
-fn correct_sedge(garden: Garden, spread_cm: Int, start: Str = "03-01", end: Str = "05-31") {
-  path = "{garden.site.path}/species/{garden.sedge}"
-  expect garden.site.designer.put(path, species_body("Sedge", spread_cm, start, end)).status()
-    == 200
-}
-
 test "the database refuses a replacement that's out of season or too wide" {
   with_pending_request(garden => {
     for (start, end) in [("03-01", "04-30"), ("05-02", "09-30"), ("05-02", "04-30")] {
-      correct_sedge(garden, 60, start, end)
+      garden.correct_sedge(60, start, end)
       expect_approval_refused("replacement_is_in_season", Saved {})
     }
 
-    correct_sedge(garden, 61)
+    garden.correct_sedge(61)
     expect_approval_refused("replacement_fits_its_bed", Saved {})
   })
 }
@@ -116,7 +110,7 @@ test "the database refuses a replacement that's out of season or too wide" {
 test "the database takes a replacement at the edge of its season and its spacing" {
   (start, end) = each(("05-01", "05-01"), ("05-01", "02-29"), ("11-01", "05-01"))
   with_pending_request(garden => {
-    correct_sedge(garden, 60, start, end)
+    garden.correct_sedge(60, start, end)
     expect save_approval(Saved {}) succeeds
   })
 }
@@ -148,7 +142,7 @@ test "the database lets a replacement move only within its season" {
   (start, end) = each(("04-10", "05-20"), ("05-20", "04-10"))
   with_pending_request(garden => {
     expect save_approval(Saved {}) succeeds
-    correct_sedge(garden, 60, start, end)
+    garden.correct_sedge(60, start, end)
     expect send(move_replacement("2027-05-01")) succeeds  // where it is, whatever the season
     for to in if start < end {
       ["2027-04-09", "2027-05-21"]
@@ -180,11 +174,9 @@ test "season and spacing limit no designer's planting, and no later correction" 
     garden = new_garden()
     site = garden.site
     _ = site.plant(garden.bed, site.add_species("Oak", spread_cm: 900), 1, "2027-08-01")
-    sedges = site.approve(site.ask(garden.asters, garden.sedge, 4)).int_at("replacement_id")
-    correct_sedge(garden, 61, "09-01", "09-30")
-    expect site.designer.put("{site.path}/beds/{garden.bed}", `{"name":"Edge","spacing_cm":40}`)
-        .status()
-      == 200
+    sedges = site.swap(garden.asters, garden.sedge, 4)
+    garden.correct_sedge(61, "09-01", "09-30")
+    garden.correct_bed("Edge", spacing_cm: 40)
 
     expect site.approve(site.ask(sedges, garden.aster, 1)).status() == 200
     expect site.covered().has("3 Sedge in Edge to 2028-05-01")
@@ -246,8 +238,8 @@ test "the database keeps a chain of swaps as it was saved" {
   with_server(() => {
     garden = new_garden()
     site = garden.site
-    sedges = site.approve(site.ask(garden.asters, garden.sedge, 4)).int_at("replacement_id")
-    last = site.approve(site.ask(sedges, garden.aster, 4)).int_at("replacement_id")
+    sedges = site.swap(garden.asters, garden.sedge, 4)
+    last = site.swap(sedges, garden.aster, 4)
 
     expect_refused(
       "replacement_keeps_bed_and_original",
@@ -275,7 +267,7 @@ test "the database keeps a chain of swaps as it was saved" {
 test "the database takes a package's decision once, and only with all of its requests" {
   with_server(() => {
     garden = new_garden()
-    _ = garden.site.ask_together(List.filled(2, turn(4, garden.asters, garden.sedge)))
+    _ = garden.site.ask_together(List.filled(2, new_swap(garden.asters, garden.sedge, 4)))
     expect_approval_refused("package_is_decided_whole", Saved { planted_on: "2027-04-15" })
     expect_refused(
       "package_is_decided_whole",
@@ -362,9 +354,7 @@ test "cover that an older version left wrong is put right at the start" {
         ("park", "2028-10-01 2029-02-28 2029-02-28 2028-10-01"),
       ] {
         listed = olga.get("/projects/tenant:{project}/warranties")
-        shown =
-          List.filled_by(listed.int_at("items.size"), i => listed.text_at("items.{i}.ends_on"))
-        expect shown.join(" ") == ends
+        expect items(listed).map(item => item.text_at("ends_on")).join(" ") == ends
       }
     },
   )

@@ -1,22 +1,17 @@
 import tasks
 import server/scenarios
 import ./scenes {
-  Garden, new_garden, obstacles, planting_body, request_body, set_clock, species_body, with_server,
+  Garden, new_garden, obstacles, planting_body, request_body, set_clock, with_server,
 }
 
 with scenarios
-
-fn set_sedge_season(garden: Garden, start: Str, end: Str) {
-  path = "{garden.site.path}/species/{garden.sedge}"
-  expect garden.site.designer.put(path, species_body("Sedge", 40, start, end)).status() == 200
-}
 
 // It's 2027-01-06, and sedge is in season all year.
 fn with_january_garden(scene: fn(Garden)) {
   with_server(() => {
     set_clock("2027-01-06T09:00:00Z")
     garden = new_garden()
-    set_sedge_season(garden, "01-01", "12-31")
+    garden.correct_sedge(start: "01-01", end: "12-31")
     scene(garden)
   })
 }
@@ -42,7 +37,7 @@ test "a request with a mistyped year is saved, and can't be approved" {
     expect site.owner.get(request).text_at("status") == "pending"
     expect site.covered() == ["10 Aster in Border to 2028-04-01"]
 
-    set_sedge_season(garden, "03-01", "05-31")
+    garden.correct_sedge(start: "03-01", end: "05-31")
     expect obstacles(site.owner.get(ask_for_a_sedge(garden, "2072-07-01")))
       == ["out_of_season", "date_too_far"]
   })

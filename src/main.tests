@@ -2,7 +2,7 @@
 import server/access_test { Customer }
 import server/request_search
 import server/scenarios { anonymous }
-import ./scenes { Ending, new_garden, turn, with_server }
+import ./scenes { Ending, new_garden, new_swap, with_server }
 
 with scenarios
 
@@ -14,11 +14,11 @@ fn set_up_project(name: Str) -> Customer {
   fern = site.add_species("{name} fern")
   ferns = site.plant(site.add_bed("{name} pond"), fern, 2)
   _ = site.set_quota(garden.aster, 6)
-  _ = site.approve(site.ask(garden.asters, garden.sedge, 2))
+  _ = site.swap(garden.asters, garden.sedge, 2)
   _ = site.designer.post("{site.ask(garden.asters, fern, 1)}/reject", `{"reason":"No"}`)
   _ = site.contractor.post("{site.ask(garden.asters, fern, 1)}/withdraw", "")
   for _ in 0..2 { _ = site.ask(garden.asters, fern, 2) }
-  trade = [turn(1, garden.asters, fern), turn(1, ferns, garden.aster)]
+  trade = [new_swap(garden.asters, fern, 1), new_swap(ferns, garden.aster, 1)]
   for ending in Ending.all { _ = site.end(site.ask_together(trade), ending) }
   _ = site.approve(site.ask_together(trade))
   for _ in 0..2 { _ = site.ask_together(trade) }

@@ -3,7 +3,9 @@
 import json
 import time { Date }
 import server/scenarios { day, move_clock }
-import ./scenes { Ending, Site, new_site, planting_body, species_body, turn, with_server }
+import ./scenes {
+  Ending, Site, bed_body, items, new_site, new_swap, planting_body, species_body, with_server,
+}
 
 with scenarios
 
@@ -225,7 +227,7 @@ fn World.correct_species(edit self, kind: Kind, spread: Width, season: Season) {
 }
 
 fn World.correct_bed(edit self, plot: Plot, spacing: Width) {
-  body = json.object().put("name", plot.name).put("spacing_cm", spacing.cm).finish()
+  body = bed_body(plot.name, spacing.cm)
   expect @site.designer.put("{@site.path}/beds/{@bed_ids[Int(plot)]}", body).status() == 200
   @spacings[Int(plot)] = spacing
 }
@@ -263,7 +265,7 @@ fn World.ask_together(edit self, wanted: Asks) -> Int? {
   chosen = wanted.filter_map(one => @choose(try one))
   if chosen.is_empty() { return none }
   path = @site.ask_together(chosen.map(((planting, ask)) => {
-    turn(ask.count, planting, @species_ids[Int(ask.kind)], ask.when.date)
+    new_swap(planting, @species_ids[Int(ask.kind)], ask.count, ask.when.date)
   }))
 
   for (planting, ask) in chosen {
@@ -376,9 +378,8 @@ fn World.expect_same_warranties(self) {
 }
 
 fn World.expect_same_quotas(self) {
-  listed = @site.owner.get("{@site.path}/quotas")
-  shown = List.filled_by(listed.int_at("items.size"), i => {
-    ["species_id", "minimum", "plants"].map(field => listed.int_at("items.{i}.{field}"))
+  shown = items(@site.owner.get("{@site.path}/quotas")).map(quota => {
+    ["species_id", "minimum", "plants"].map(field => quota.int_at(field))
   })
 
   expected: List<List<Int>> = @quotas.map((kind, minimum) => {
@@ -389,10 +390,8 @@ fn World.expect_same_quotas(self) {
 }
 
 fn World.expect_same_requests(self) {
-  listed = @site.owner.get("{@site.path}/requests")
-  shown = List.filled_by(listed.int_at("items.size"), i => {
-    (listed.text_at("items.{i}.status"), listed.int_at("items.{i}.planting_id"))
-  })
+  shown = items(@site.owner.get("{@site.path}/requests"))
+    .map(request => { (request.text_at("status"), request.int_at("planting_id")) })
 
   expect shown == @requests.map(asked => (copy asked.status, asked.planting))
 }

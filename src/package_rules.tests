@@ -1,5 +1,5 @@
 import server/scenarios
-import ./scenes { new_natives, obstacles, turn, with_server }
+import ./scenes { new_natives, new_swap, obstacles, with_server }
 
 with scenarios
 
@@ -22,9 +22,9 @@ test "each request that takes a native is blocked if the package leaves too few"
     natives = new_natives()
     site = natives.site
     package = site.ask_together([
-      turn(6, natives.ferns, natives.aster),
-      turn(6, natives.asters, natives.fern),
-      turn(4, natives.asters, natives.sedge),
+      new_swap(natives.ferns, natives.aster, 6),
+      new_swap(natives.asters, natives.fern, 6),
+      new_swap(natives.asters, natives.sedge, 4),
     ])
     expect site.quotas_in(package) == [[natives.aster, 10, 10, 6], [natives.fern, 10, 10, 10]]
     expect site.obstacles_in(package) == [[], ["below_quota"], ["below_quota"]]
@@ -44,9 +44,9 @@ test "each request on a planting is blocked if together they take more than it h
     site = natives.site
     natives.lift_quotas()
     package = site.ask_together([
-      turn(6, natives.asters, natives.sedge),
-      turn(10, natives.ferns, natives.aster),
-      turn(5, natives.asters, natives.fern),
+      new_swap(natives.asters, natives.sedge, 6),
+      new_swap(natives.ferns, natives.aster, 10),
+      new_swap(natives.asters, natives.fern, 5),
     ])
     expect site.obstacles_in(package) == [["already_replaced"], [], ["already_replaced"]]
     expect site.quotas_in(package) == []
@@ -63,8 +63,8 @@ test "every swap counts toward the quotas as asked, even one with an obstacle" {
     natives = new_natives()
     site = natives.site
     package = site.ask_together([
-      turn(12, natives.asters, natives.fern, "2072-04-15"),
-      turn(10, natives.ferns, natives.sedge),
+      new_swap(natives.asters, natives.fern, 12, "2072-04-15"),
+      new_swap(natives.ferns, natives.sedge, 10),
     ])
     expect site.quotas_in(package) == [[natives.aster, 10, 10, -2], [natives.fern, 10, 10, 12]]
     expect site.obstacles_in(package) == [["already_replaced", "below_quota", "date_too_far"], []]
@@ -76,7 +76,7 @@ test "a package shows the natives that it only adds, and none that it leaves alo
     natives = new_natives()
     site = natives.site
     sedges = site.plant(natives.sun, natives.sedge, 3)
-    expect site.quotas_in(site.ask_together([turn(3, sedges, natives.fern)]))
+    expect site.quotas_in(site.ask_together([new_swap(sedges, natives.fern, 3)]))
       == [[natives.fern, 10, 10, 13]]
   })
 }

@@ -1,6 +1,6 @@
 import json
 import server/scenarios { Reply }
-import ./scenes { Ending, new_garden, new_natives, package_body, turn, with_server }
+import ./scenes { Ending, new_garden, new_natives, new_swap, package_body, with_server }
 
 with scenarios
 
@@ -39,7 +39,7 @@ test "packages are listed by status and in pages, without their requests" {
     natives = new_natives()
     (site, path) = (natives.site, "{natives.site.path}/packages")
     for _ in 0..101 {
-      _ = site.ask_together([turn(1, natives.asters, natives.sedge)])
+      _ = site.ask_together([new_swap(natives.asters, natives.sedge, 1)])
     }
 
     first = site.owner.get("{path}?status=pending")
@@ -53,16 +53,16 @@ test "packages are listed by status and in pages, without their requests" {
 test "a swap that would be refused alone refuses its package, and nothing is saved" {
   with_server(() => {
     (natives, park) = (new_natives(), new_garden("park"))
-    (site, good) = (natives.site, turn(1, natives.asters, natives.sedge))
-    same = site.send([good, turn(1, natives.asters, natives.aster)])
+    (site, good) = (natives.site, new_swap(natives.asters, natives.sedge, 1))
+    same = site.send([good, new_swap(natives.asters, natives.aster, 1)])
     expect same.status() == 400 and same.text_at("code") == "same_species"
     expect same.text_at("field") == "swaps[1]"
 
     for (status, field, bad) in [
-      (404, "swaps[1]", turn(1, park.asters, natives.sedge)),
-      (404, "swaps[1]", turn(1, natives.asters, park.sedge)),
-      (400, "swaps[1].quantity", turn(0, natives.asters, natives.sedge)),
-      (400, "swaps[1].planted_on", turn(1, natives.asters, natives.sedge, "3000-01-01")),
+      (404, "swaps[1]", new_swap(park.asters, natives.sedge, 1)),
+      (404, "swaps[1]", new_swap(natives.asters, park.sedge, 1)),
+      (400, "swaps[1].quantity", new_swap(natives.asters, natives.sedge, 0)),
+      (400, "swaps[1].planted_on", new_swap(natives.asters, natives.sedge, 1, "3000-01-01")),
     ] {
       refusal = site.send([good, bad])
       alone = site.contractor.post("{site.path}/requests", json.encode(bad))
@@ -164,7 +164,7 @@ test "another contractor's withdrawal gets 404 until it's decided, and never `in
     garden = new_garden()
     (site, bo) = (garden.site, garden.site.add_member("bo", "contractor").client)
     lone = site.ask(garden.asters, garden.sedge, 4, "2027-04-15")
-    package = site.ask_together([turn(2, garden.asters, garden.sedge)])
+    package = site.ask_together([new_swap(garden.asters, garden.sedge, 2)])
     packaged = site.requests_in(package)[0]
     for asked in [lone, package, packaged] {
       expect bo.post("{asked}/withdraw", "").status() == 404
@@ -186,7 +186,7 @@ test "a package's note is its own, and a swap can't have one" {
   with_server(() => {
     garden = new_garden()
     (site, path) = (garden.site, "{garden.site.path}/packages")
-    swaps = [turn(4, garden.asters, garden.sedge)]
+    swaps = [new_swap(garden.asters, garden.sedge, 4)]
     package = site.ask_together(swaps)
     shown = site.owner.get(package)
     expect shown.text_at("note") == "Sold out" and not shown.json_at("requests.0").contains("note")

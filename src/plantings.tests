@@ -1,7 +1,8 @@
 import tasks
 import server/scenarios { Reply }
 import ./scenes {
-  Ending, Garden, new_garden, new_site, obstacles, planting_body, request_body, turn, with_server,
+  Ending, Garden, items, new_garden, new_site, new_swap, obstacles, planting_body, request_body,
+  with_server,
 }
 
 with scenarios
@@ -38,7 +39,7 @@ test "a member finds the plantings of one species" {
     (garden, park) = (new_garden("garden"), new_garden("park"))
     site = garden.site
     more = site.plant(site.add_bed("Pond"), garden.aster, 3)
-    sedges = site.approve(site.ask(more, garden.sedge, 3)).int_at("replacement_id")
+    sedges = site.swap(more, garden.sedge, 3)
 
     expect plantings_of(garden, garden.aster) == [garden.asters, more]
     expect plantings_of(garden, garden.sedge) == [sedges]
@@ -49,7 +50,7 @@ test "a member finds the plantings of one species" {
 
 fn plantings_of(garden: Garden, species: Int) -> List<Int> {
   listed = garden.site.contractor.get("{garden.site.path}/plantings?species_id={species}")
-  List.filled_by(listed.int_at("items.size"), i => listed.int_at("items.{i}.id"))
+  items(listed).map(item => item.int_at("id"))
 }
 
 test "a mistaken planting can go once its requests have ended, and they stay as they were" {
@@ -103,8 +104,7 @@ test "both sides of an approved swap stay" {
   with_server(() => {
     garden = new_garden()
     site = garden.site
-    approval = site.approve(site.ask(garden.asters, garden.sedge, 4, "2027-04-15"))
-    sedges = approval.int_at("replacement_id")
+    sedges = site.swap(garden.asters, garden.sedge, 4, "2027-04-15")
     expect site.end(site.ask(sedges, garden.aster, 1), :withdrawn).status() == 200
     for id in [garden.asters, sedges] {
       refusal = site.designer.delete("{site.path}/plantings/{id}")
@@ -146,7 +146,7 @@ test "a package that's sent as one of its plantings is deleted either keeps it o
     garden = new_garden()
     site = garden.site
     more = site.plant(garden.bed, garden.aster, 1)
-    swaps = [turn(1, more, garden.sedge), turn(4, garden.asters, garden.sedge)]
+    swaps = [new_swap(more, garden.sedge, 1), new_swap(garden.asters, garden.sedge, 4)]
     (deletion, sent) = delete_asters_during(garden, () => site.send(swaps))
     saved = site.owner.get("{site.path}/requests").int_at("items.size")
     if sent.status() == 201 {

@@ -31,7 +31,7 @@ test "a pending request shows what stands in its way now" {
     expect obstacles(site.contractor.get(request)) == ["out_of_season", "too_wide"]
 
     _ = site.set_quota(garden.aster, 7)
-    _ = site.designer.put("{site.path}/beds/{garden.bed}", `{"name":"Lawn","spacing_cm":900}`)
+    garden.correct_bed("Lawn", spacing_cm: 900)
     expect obstacles(site.contractor.get(request)) == ["out_of_season", "below_quota"]
   })
 }

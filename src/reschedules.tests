@@ -1,6 +1,8 @@
 import tasks
 import server/scenarios
-import ./scenes { Natives, Site, date_body, new_natives, planting_body, with_server }
+import ./scenes {
+  Natives, Site, date_body, items, new_natives, new_swap, planting_body, with_server,
+}
 
 with scenarios
 
@@ -15,8 +17,7 @@ fn read_all(site: Site) -> List<Text> {
 
 // The planting dates in the owner's list.
 fn dates_shown(site: Site) -> List<Text> {
-  listed = site.owner.get("{site.path}/warranties")
-  List.filled_by(listed.int_at("items.size"), i => listed.text_at("items.{i}.planted_on"))
+  items(site.owner.get("{site.path}/warranties")).map(item => item.text_at("planted_on"))
 }
 
 // It's 2027-01-06, with ten asters and ten ferns for 2027-04-01, and no quotas.
@@ -103,7 +104,7 @@ test "a request or a package on a rescheduled planting stays pending, with its o
   with_beds(natives => {
     site = natives.site
     pending = if each(false, true) {
-      site.ask_together([scenes.turn(4, natives.asters, natives.sedge, "2027-06-10")])
+      site.ask_together([new_swap(natives.asters, natives.sedge, 4, "2027-06-10")])
     } else {
       site.ask(natives.asters, natives.sedge, 4, "2027-06-10")
     }
@@ -164,11 +165,6 @@ test "a rescheduling that's resent under its key gets its first reply, and undoe
 
 // ## Where the rules for swaps come first
 
-// Returns the replacement's id.
-fn swap(site: Site, planting: Int, species: Int, quantity: Int, date: Str) -> Int {
-  site.approve(site.ask(planting, species, quantity, date)).int_at("replacement_id")
-}
-
 fn expect_blocked(site: Site, planting: Int, date: Str, code: Str) {
   before = read_all(site)
   refused = site.reschedule(planting, date)
@@ -180,7 +176,7 @@ test "a replacement can't be rescheduled out of its season, as that is now" {
   with_beds(natives => {
     site = natives.site
     phlox = site.add_species("Phlox")
-    planting = swap(site, natives.asters, phlox, 4, "2027-04-15")
+    planting = site.swap(natives.asters, phlox, 4, "2027-04-15")
     expect_blocked(site, planting, "2027-06-01", "out_of_season")
     expect site.reschedule(planting, "2027-05-31").status() == 200
 
@@ -197,7 +193,7 @@ test "a replacement can't be rescheduled out of its season, as that is now" {
 test "a replacement can't be rescheduled over five years from the day of its approval" {
   with_beds(natives => {
     site = natives.site
-    sedges = swap(site, natives.asters, natives.sedge, 4, "2027-04-15")
+    sedges = site.swap(natives.asters, natives.sedge, 4, "2027-04-15")
     expect site.reschedule(sedges, "2032-01-07").status() == 400  // as for a new planting
 
     scenes.set_clock("2029-01-06T09:00:00Z")
@@ -214,7 +210,7 @@ test "a replacement can't be rescheduled over five years from the day of its app
 test "a replacement that's rescheduled earlier keeps the cover of the plants that it replaced" {
   with_beds(natives => {
     site = natives.site
-    sedges = swap(site, natives.asters, natives.sedge, 10, "2027-04-15")
+    sedges = site.swap(natives.asters, natives.sedge, 10, "2027-04-15")
     for (date, ends_on) in [("2027-04-10", "2028-04-10"), ("2026-01-05", "2028-04-01")] {
       expect site.reschedule(sedges, date).text_at("planted_on") == date
       expect site.covered() == [ferns_as_entered, "10 Sedge in Sun to {ends_on}"]
@@ -225,9 +221,9 @@ test "a replacement that's rescheduled earlier keeps the cover of the plants tha
 test "a replaced planting that's rescheduled later leaves none of its chain with less cover" {
   with_beds(natives => {
     (site, asters) = (natives.site, natives.asters)
-    sedges = swap(site, asters, natives.sedge, 7, "2027-04-15")
-    ferns = swap(site, sedges, natives.fern, 2, "2027-04-20")
-    _ = swap(site, asters, natives.fern, 3, "2027-09-01")
+    sedges = site.swap(asters, natives.sedge, 7, "2027-04-15")
+    ferns = site.swap(sedges, natives.fern, 2, "2027-04-20")
+    _ = site.swap(asters, natives.fern, 3, "2027-09-01")
     dates = dates_shown(site)
     covered_to = [
       (sedges, "2027-05-01", ["2028-05-01", "2028-05-01", "2028-09-01"]),
@@ -256,8 +252,8 @@ test "a replaced planting that's rescheduled later leaves none of its chain with
 
 // Four of the asters become sedges, and two of those become ferns. Returns the sedges' id.
 fn swap_twice(natives: Natives) -> Int {
-  sedges = swap(natives.site, natives.asters, natives.sedge, 4, "2027-04-15")
-  _ = swap(natives.site, sedges, natives.fern, 2, "2027-05-01")
+  sedges = natives.site.swap(natives.asters, natives.sedge, 4, "2027-04-15")
+  _ = natives.site.swap(sedges, natives.fern, 2, "2027-05-01")
   sedges
 }
 
@@ -302,7 +298,7 @@ test "a year that was mistyped before a package was approved can be corrected af
     site = garden.site
     expect site.designer.delete("{site.path}/plantings/{garden.asters}").status() == 204
     asters = site.plant(garden.bed, garden.aster, 10, "2031-04-01")
-    _ = site.approve(site.ask_together([scenes.turn(10, asters, garden.sedge)]))
+    _ = site.approve(site.ask_together([new_swap(asters, garden.sedge, 10)]))
     expect site.covered() == ["10 Sedge in Border to 2032-04-01"]
 
     expect site.reschedule(asters, "2027-04-01").status() == 200
@@ -314,7 +310,7 @@ test "cover that a mistyped year brought back ends again when that's corrected" 
   with_server(() => {
     site = scenes.new_site()
     asters = site.plant(site.add_bed(), site.add_species("Aster"), 10, "2023-04-01")
-    _ = swap(site, asters, site.add_species("Sedge"), 4, "2023-04-15")
+    _ = site.swap(asters, site.add_species("Sedge"), 4, "2023-04-15")
     expect site.reschedule(asters, "2027-04-01").status() == 200
     expect site.covered() == ["6 Aster in Border to 2028-04-01", "4 Sedge in Border to 2028-04-01"]
 
@@ -352,7 +348,7 @@ test "a planting that's rescheduled as a swap of it is approved ends the same in
     (site, asters) = (natives.site, natives.asters)
     other = site.add_member("second designer", "designer").client
     asked = if is_package {
-      site.ask_together([scenes.turn(4, asters, natives.sedge)])
+      site.ask_together([new_swap(asters, natives.sedge, 4)])
     } else {
       site.ask(asters, natives.sedge, 4, "2027-04-15")
     }
@@ -392,7 +388,7 @@ test "a planting that's rescheduled as it's deleted is gone, with its warranty" 
 test "an owner who reads as a planting is rescheduled sees all of it or none" {
   with_beds(natives => {
     (site, path) = (natives.site, "{natives.site.path}/warranties")
-    _ = swap(site, natives.asters, natives.sedge, 4, "2027-04-15")
+    _ = site.swap(natives.asters, natives.sedge, 4, "2027-04-15")
     before = site.owner.get(path)
     (moved, during) = simulate(
       only: [],
@@ -411,7 +407,7 @@ test "a rescheduling that meets a fault is all or nothing, and a retry gets its 
   set_time_limit(5m)
   with_beds(natives => {
     site = natives.site
-    _ = swap(site, natives.asters, natives.sedge, 4, "2027-04-15")
+    _ = site.swap(natives.asters, natives.sedge, 4, "2027-04-15")
     designer = site.designer.with_header("idempotency-key", "once")
     route = "{site.path}/plantings/{natives.asters}/reschedule"
     before = read_all(site)

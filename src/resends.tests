@@ -3,8 +3,8 @@ import tasks
 import server/scenarios { Reply, TestClient, day, move_clock }
 import server/test_db
 import ./scenes {
-  Garden, add_person, new_site, new_garden, new_natives, obstacles, package_body, request_body,
-  with_server,
+  Garden, add_person, items, new_garden, new_natives, new_site, obstacles, package_body,
+  request_body, with_server,
 }
 import ./writes { Write }
 
@@ -255,6 +255,4 @@ test "each repeat gets its first reply just while its caller is on the project" 
   })
 }
 
-fn ids_in(listed: Reply) -> List<Text> {
-  List.filled_by(listed.int_at("items.size"), i => listed.text_at("items.{i}.id"))
-}
+fn ids_in(listed: Reply) -> List<Text> { items(listed).map(item => item.text_at("id")) }

@@ -19,6 +19,13 @@ pub fn set_clock(to: Str) {
   move_clock((time.parse(to) else panic("a bad time")) - Clock.now())
 }
 
+// Returns each item of one of a reply's lists, to be read as a reply is.
+pub fn items(reply: Reply, list: Str = "items") -> List<Reply> {
+  List.filled_by(reply.int_at("{list}.size"), i => {
+    Reply { end: reply.end, body: reply.json_at("{list}.{i}") }
+  })
+}
+
 pub fn with_token(name: Str, token: Str) -> TestClient {
   as_user(name).with_header("authorization", "Bearer {token}")
 }
@@ -74,9 +81,12 @@ pub fn Site.add_species(self, name: Str, spread_cm: Int = 40) -> Int {
   @designer.post("{@path}/species", species_body(name, spread_cm)).int_at("id")
 }
 
+pub fn bed_body(name: Str, spacing_cm: Int = 60) -> Text {
+  json.object().put("name", name).put("spacing_cm", spacing_cm).finish()
+}
+
 pub fn Site.add_bed(self, name: Str = "Border", spacing_cm: Int = 60) -> Int {
-  body = json.object().put("name", name).put("spacing_cm", spacing_cm).finish()
-  @designer.post("{@path}/beds", body).int_at("id")
+  @designer.post("{@path}/beds", bed_body(name, spacing_cm)).int_at("id")
 }
 
 pub fn planting_body(bed: Int, species: Int, quantity: Int, date: Str = "2027-04-01") -> Text {
@@ -100,10 +110,9 @@ pub fn Site.reschedule(self, planting: Int, date: Str) -> Reply {
 
 // What the owner is told is under warranty, with a line for each planting.
 pub fn Site.covered(self, query: Str = "") -> List<Text> {
-  reply = @owner.get("{@path}/warranties{query}")
-  List.filled_by(reply.int_at("items.size"), i => {
-    (plants, species) = (reply.int_at("items.{i}.plants"), reply.text_at("items.{i}.species"))
-    (bed, ends_on) = (reply.text_at("items.{i}.bed"), reply.text_at("items.{i}.ends_on"))
+  items(@owner.get("{@path}/warranties{query}")).map(item => {
+    (plants, species) = (item.int_at("plants"), item.text_at("species"))
+    (bed, ends_on) = (item.text_at("bed"), item.text_at("ends_on"))
     "{plants} {species} in {bed} to {ends_on}"
   })
 }
@@ -112,13 +121,15 @@ pub fn Site.set_quota(self, species: Int, minimum: Int) -> Reply {
   @designer.put("{@path}/quotas/{species}", json.object().put("minimum", minimum).finish())
 }
 
+// What a contractor sends, alone or in a package.
+pub data NewSwap is json.Json { planting_id: Int, species_id: Int, quantity: Int, planted_on: Text }
+
+pub fn new_swap(planting: Int, species: Int, quantity: Int, date: Str = "2027-04-15") -> NewSwap {
+  NewSwap { planting_id: planting, species_id: species, quantity, planted_on: date }
+}
+
 pub fn request_body(planting: Int, species: Int, quantity: Int, date: Str = "2027-05-01") -> Text {
-  json.object()
-    .put("planting_id", planting)
-    .put("species_id", species)
-    .put("quantity", quantity)
-    .put("planted_on", date)
-    .finish()
+  json.encode(new_swap(planting, species, quantity, date))
 }
 
 // Returns the new request's path.
@@ -134,7 +145,7 @@ pub fn Site.ask(
 }
 
 pub fn obstacles(reply: Reply) -> List<Text> {
-  List.filled_by(reply.int_at("obstacles.size"), i => reply.text_at("obstacles.{i}.code"))
+  items(reply, "obstacles").map(obstacle => obstacle.text_at("code"))
 }
 
 // A site with a planting of ten asters on 2027-04-01, in a border where sedge would fit too.
@@ -146,7 +157,27 @@ pub fn new_garden(name: Str = "garden") -> Garden {
   Garden { asters: site.plant(bed, aster, 10), site, bed, aster, sedge }
 }
 
+pub fn Garden.correct_sedge(self, spread_cm: Int = 40, start: Str = "03-01", end: Str = "05-31") {
+  body = species_body("Sedge", spread_cm, start, end)
+  expect @site.designer.put("{@site.path}/species/{@sedge}", body).status() == 200
+}
+
+pub fn Garden.correct_bed(self, name: Str = "Border", spacing_cm: Int = 60) {
+  expect @site.designer.put("{@site.path}/beds/{@bed}", bed_body(name, spacing_cm)).status() == 200
+}
+
 pub fn Site.approve(self, request: Str) -> Reply { @designer.post("{request}/approve", "") }
+
+// Asks for a swap and approves it. Returns the replacement's id.
+pub fn Site.swap(
+  self,
+  planting: Int,
+  species: Int,
+  quantity: Int,
+  date: Str = "2027-05-01",
+) -> Int {
+  @approve(@ask(planting, species, quantity, date)).int_at("replacement_id")
+}
 
 // The ways to end a request without approving it. Each is named for the status that it leaves.
 pub type Ending = rejected | withdrawn
@@ -160,31 +191,22 @@ pub fn Site.end(self, request: Str, ending: Ending) -> Reply {
 
 // ## Packages
 
-pub data Wanted is json.Json { planting_id: Int, species_id: Int, quantity: Int, planted_on: Text }
-
-pub fn turn(quantity: Int, planting: Int, species: Int, date: Str = "2027-04-15") -> Wanted {
-  Wanted { planting_id: planting, species_id: species, quantity, planted_on: date }
-}
-
-pub fn package_body(swaps: [Wanted], note: Str = "Sold out") -> Text {
+pub fn package_body(swaps: [NewSwap], note: Str = "Sold out") -> Text {
   json.object().put("note", note).put("swaps", swaps).finish()
 }
 
-pub fn Site.send(self, swaps: [Wanted]) -> Reply {
+pub fn Site.send(self, swaps: [NewSwap]) -> Reply {
   @contractor.post("{@path}/packages", package_body(swaps))
 }
 
 // Returns the new package's path.
-pub fn Site.ask_together(self, swaps: [Wanted]) -> Text {
+pub fn Site.ask_together(self, swaps: [NewSwap]) -> Text {
   "{@path}/packages/{@send(swaps).int_at("id")}"
 }
 
 // The paths of a package's requests.
 pub fn Site.requests_in(self, package: Str) -> List<Text> {
-  shown = @owner.get(package)
-  List.filled_by(shown.int_at("requests.size"), i => {
-    "{@path}/requests/{shown.int_at("requests.{i}.id")}"
-  })
+  items(@owner.get(package), "requests").map(request => "{@path}/requests/{request.int_at("id")}")
 }
 
 // A site on 2027-01-06, with ten asters in Sun and ten ferns in Shade, and a quota of ten for each.
@@ -214,7 +236,9 @@ pub fn Site.add_all_year(self, name: Str, spread_cm: Int = 40) -> Int {
 }
 
 // The asters and the ferns trade beds.
-pub fn Natives.trade(self) -> List<Wanted> { [turn(10, @asters, @fern), turn(10, @ferns, @aster)] }
+pub fn Natives.trade(self) -> List<NewSwap> {
+  [new_swap(@asters, @fern, 10), new_swap(@ferns, @aster, 10)]
+}
 
 pub fn Natives.lift_quotas(self) {
   for native in [@aster, @fern] {
@@ -253,8 +277,7 @@ pub fn Site.obstacles_in(self, package: Str) -> List<List<Text>> {
 
 // The species, the minimum, and the counts before and after, for each of a package's quotas.
 pub fn Site.quotas_in(self, package: Str) -> List<List<Int>> {
-  shown = @owner.get(package)
-  List.filled_by(shown.int_at("quotas.size"), i => {
-    ["species_id", "minimum", "before", "after"].map(field => shown.int_at("quotas.{i}.{field}"))
+  items(@owner.get(package), "quotas").map(quota => {
+    ["species_id", "minimum", "before", "after"].map(field => quota.int_at(field))
   })
 }

@@ -1,6 +1,6 @@
 import json
 import server/scenarios { Reply, checkpoint }
-import ./scenes { new_garden, request_body, species_body, turn, with_server }
+import ./scenes { bed_body, new_garden, new_swap, request_body, species_body, with_server }
 import ./writes
 
 with scenarios
@@ -60,7 +60,7 @@ test "a name may have 200 characters, however many bytes they take" {
   with_server(() => {
     site = new_garden().site
     for (size, status) in [(201, 400), (200, 201)] {
-      body = json.object().put("name", "é".repeat(size)).put("spacing_cm", 60).finish()
+      body = bed_body("é".repeat(size))
       expect site.designer.post("{site.path}/beds", body).status() == status
     }
   })
@@ -74,7 +74,7 @@ test "a reason may have 2,000 characters, for a request or a package" {
     site = garden.site
     for asked in [
       site.ask(garden.asters, garden.sedge, 4, "2027-04-15"),
-      site.ask_together([turn(4, garden.asters, garden.sedge)]),
+      site.ask_together([new_swap(garden.asters, garden.sedge, 4)]),
     ] {
       refusal = site.designer.post("{asked}/reject", reason_body(2001))
       expect refusal.status() == 400 and refusal.text_at("field") == "reason"

@@ -20,12 +20,12 @@ test "the warranty follows a chain of swaps, and remembers where it began" with 
     garden = scenes.new_garden()
     site = garden.site
     fern = site.add_species("Fern")
-    sedges = site.approve(site.ask(garden.asters, garden.sedge, 10)).int_at("replacement_id")
-    ferns = site.approve(site.ask(sedges, fern, 10, "2027-05-20")).int_at("replacement_id")
+    sedges = site.swap(garden.asters, garden.sedge, 10)
+    ferns = site.swap(sedges, fern, 10, "2027-05-20")
     expect site.covered() == ["10 Fern in Border to 2028-05-20"]
 
     // This one is dated earlier, so it keeps the cover that it took over.
-    _ = site.approve(site.ask(ferns, garden.sedge, 3, "2026-03-01"))
+    _ = site.swap(ferns, garden.sedge, 3, "2026-03-01")
     expect site.covered() == ["7 Fern in Border to 2028-05-20", "3 Sedge in Border to 2028-05-20"]
 
     listed = site.owner.get("{site.path}/warranties")
@@ -56,7 +56,7 @@ test "each project's own term applies to its plantings and their replacements" w
   with_server(() => {
     (_, site) = (new_site("garden"), new_site("park", warranty_months: 18))
     asters = site.plant(site.add_bed(), site.add_species("Aster"), 10, "2027-03-31")
-    _ = site.approve(site.ask(asters, site.add_species("Sedge"), 4, "2027-05-01"))
+    _ = site.swap(asters, site.add_species("Sedge"), 4, "2027-05-01")
     expect site.covered() == ["6 Aster in Border to 2028-09-30", "4 Sedge in Border to 2028-11-01"]
   })
 }

@@ -1,8 +1,8 @@
 // A call that works for each route that writes, for tests of what has to hold for all of them.
 import server/scenarios { Reply, TestClient, served_routes }
 import ./scenes {
-  Garden, add_person, admin, date_body, package_body, planting_body, request_body, species_body,
-  turn,
+  Garden, add_person, admin, date_body, new_swap, package_body, planting_body, request_body,
+  species_body,
 }
 
 // `body` has every field that the route takes, and is empty if it takes none.
@@ -18,12 +18,13 @@ pub fn every_write(garden: Garden) -> List<Write> {
   expect site.set_quota(fern, 1).status() == 200
   for _ in 0..3 { _ = site.ask(garden.asters, garden.sedge, 1) }
   for _ in 0..3 {
-    _ = site.ask_together([turn(1, garden.asters, garden.sedge)])
+    _ = site.ask_together([new_swap(garden.asters, garden.sedge, 1)])
   }
 
   bed = `{"name":"Pond","spacing_cm":60}`
   noted = request_body(garden.asters, garden.sedge, 4).replace("}", `,"note":"Sold out"}`)
-  (package, reason) = (package_body([turn(4, garden.asters, garden.sedge)]), `{"reason":"Dull"}`)
+  (package, reason) =
+    (package_body([new_swap(garden.asters, garden.sedge, 4)]), `{"reason":"Dull"}`)
   writes = [
     (admin, "POST /accounts", "", `{"name":"Bo","role":"owner"}`),
     (admin, "POST /accounts/:id/token", guest, ""),
