@@ -76,6 +76,6 @@ test "nothing that an outsider is sent depends on what a project holds" {
     )
 
     // No table has a higher id.
-    for id in 1..=5 { probe(park, id) }
+    for id in 1..=7 { probe(park, id) }
   })
 }

@@ -1,7 +1,8 @@
 import tasks
 import server/scenarios { Reply }
 import ./scenes {
-  Ending, Site, items, new_garden, new_natives, new_swap, obstacles, species_body, with_server,
+  Ending, Site, items, new_garden, new_swap, obstacles, species_body, with_january_garden,
+  with_server,
 }
 
 with scenarios
@@ -226,8 +227,8 @@ test "an approval that meets a fault is all or nothing, and a retry gets its ans
 
 // ## Packages
 
-const at_home: List<Text> = ["10 Aster in Sun to 2028-04-01", "10 Fern in Shade to 2028-04-01"]
-const traded: List<Text> = ["10 Fern in Sun to 2028-04-15", "10 Aster in Shade to 2028-04-15"]
+const at_home: List<Text> = ["10 Aster in Border to 2028-04-01", "10 Fern in Shade to 2028-04-01"]
+const traded: List<Text> = ["10 Fern in Border to 2028-04-15", "10 Aster in Shade to 2028-04-15"]
 
 // A blocked package's obstacles, each with its request's place in the package.
 fn placed_obstacles(site: Site, package: Str) -> List<(Int, Text)> {
@@ -244,9 +245,10 @@ fn placed_obstacles(site: Site, package: Str) -> List<(Int, Text)> {
 
 test "an approved package trades two natives' beds, at one moment and once" {
   with_server(() => {
-    natives = new_natives()
-    site = natives.site
-    package = site.ask_together(natives.trade())
+    garden = new_garden()
+    (site, ferns) = (garden.site, garden.plant_ferns())
+    garden.require_natives()
+    package = site.ask_together(garden.trade(ferns))
     expect site.contractor.post("{package}/approve", "").status() == 403
 
     approved = site.approve(package)
@@ -267,23 +269,24 @@ test "an approved package trades two natives' beds, at one moment and once" {
 
 test "a package that leaves too few of a native is blocked, until the quota is lowered" {
   with_server(() => {
-    natives = new_natives()
-    site = natives.site
+    garden = new_garden()
+    (site, ferns) = (garden.site, garden.plant_ferns())
+    garden.require_natives()
     package = site.ask_together([
-      new_swap(natives.asters, natives.fern, 6),
-      new_swap(natives.asters, natives.sedge, 4),
-      new_swap(natives.ferns, natives.aster, 6),
+      new_swap(garden.asters, garden.fern, 6),
+      new_swap(garden.asters, garden.sedge, 4),
+      new_swap(ferns, garden.aster, 6),
     ])
-    expect site.quotas_in(package) == [[natives.aster, 10, 10, 6], [natives.fern, 10, 10, 10]]
+    expect site.quotas_in(package) == [[garden.aster, 10, 10, 6], [garden.fern, 10, 10, 10]]
     expect placed_obstacles(site, package) == [(0, "below_quota"), (1, "below_quota")]
     expect site.covered() == at_home
 
-    _ = site.set_quota(natives.aster, 6)
+    _ = site.set_quota(garden.aster, 6)
     expect site.approve(package).status() == 200
     expect site.covered() == [
       "4 Fern in Shade to 2028-04-01",
-      "6 Fern in Sun to 2028-04-15",
-      "4 Sedge in Sun to 2028-04-15",
+      "6 Fern in Border to 2028-04-15",
+      "4 Sedge in Border to 2028-04-15",
       "6 Aster in Shade to 2028-04-15",
     ]
   })
@@ -291,34 +294,33 @@ test "a package that leaves too few of a native is blocked, until the quota is l
 
 test "a package may share out all of a planting, and no more" {
   with_server(() => {
-    natives = new_natives()
-    site = natives.site
-    natives.lift_quotas()
-    six = new_swap(natives.asters, natives.sedge, 6)
-    too_many = site.ask_together([six, new_swap(natives.asters, natives.fern, 5)])
+    garden = new_garden()
+    site = garden.site
+    _ = garden.plant_ferns()
+    six = new_swap(garden.asters, garden.sedge, 6)
+    too_many = site.ask_together([six, new_swap(garden.asters, garden.fern, 5)])
     expect placed_obstacles(site, too_many) == [(0, "already_replaced"), (1, "already_replaced")]
     expect site.end(too_many, :withdrawn).status() == 200
     site.expect_whole(too_many, "withdrawn")
 
-    exact = site.ask_together([six, new_swap(natives.asters, natives.fern, 4)])
+    exact = site.ask_together([six, new_swap(garden.asters, garden.fern, 4)])
     expect site.approve(exact).status() == 200
     expect site.covered() == [
       "10 Fern in Shade to 2028-04-01",
-      "6 Sedge in Sun to 2028-04-15",
-      "4 Fern in Sun to 2028-04-15",
+      "6 Sedge in Border to 2028-04-15",
+      "4 Fern in Border to 2028-04-15",
     ]
   })
 }
 
 test "any obstacle blocks a whole package, and each is listed with its request" {
   with_server(() => {
-    natives = new_natives()
-    site = natives.site
-    natives.lift_quotas()
+    garden = new_garden()
+    (site, ferns) = (garden.site, garden.plant_ferns())
     package = site.ask_together([
-      new_swap(natives.asters, natives.sedge, 2),
-      new_swap(natives.asters, site.add_species("Phlox"), 2, "2027-07-01"),
-      new_swap(natives.ferns, site.add_all_year("Itea", spread_cm: 90), 2, "2072-04-15"),
+      new_swap(garden.asters, garden.sedge, 2),
+      new_swap(garden.asters, site.add_species("Phlox"), 2, "2027-07-01"),
+      new_swap(ferns, site.add_all_year("Itea", spread_cm: 90), 2, "2072-04-15"),
     ])
     expect placed_obstacles(site, package)
       == [(1, "out_of_season"), (2, "too_wide"), (2, "date_too_far")]
@@ -327,42 +329,44 @@ test "any obstacle blocks a whole package, and each is listed with its request" 
 }
 
 test "a package's five years run from the day of its approval" {
-  with_server(() => {
-    natives = new_natives()
-    site = natives.site
+  with_january_garden(garden => {
+    (site, ferns) = (garden.site, garden.plant_ferns())
+    garden.require_natives()
     package = site.ask_together([
-      new_swap(natives.asters, natives.fern, 10, "2032-01-07"),
-      new_swap(natives.ferns, natives.aster, 10, "2022-01-07"),
+      new_swap(garden.asters, garden.fern, 10, "2032-01-07"),
+      new_swap(ferns, garden.aster, 10, "2022-01-07"),
     ])
     expect placed_obstacles(site, package) == [(0, "date_too_far")]
     scenes.set_clock("2027-01-08T00:00:00Z")
     expect placed_obstacles(site, package) == [(1, "date_too_far")]
     scenes.set_clock("2027-01-07T23:59:00Z")
     expect site.approve(package).status() == 200
-    expect site.covered() == ["10 Fern in Sun to 2033-01-07", "10 Aster in Shade to 2028-04-01"]
+    expect site.covered() == ["10 Fern in Border to 2033-01-07", "10 Aster in Shade to 2028-04-01"]
   })
 }
 
 test "a package of 200 swaps clears a shortage, and each warranty follows its own chain" {
   set_time_limit(5m)
   with_server(() => {
-    natives = new_natives()
-    site = natives.site
-    ferns = site.approve(site.ask_together(natives.trade())).int_at("requests.0.replacement_id")
-    natives.lift_quotas()
+    garden = new_garden()
+    (site, ferns) = (garden.site, garden.plant_ferns())
+    garden.require_natives()
+    moved_ferns =
+      site.approve(site.ask_together(garden.trade(ferns))).int_at("requests.0.replacement_id")
+    garden.lift_quotas()
     phlox = site.add_species("Phlox")
-    entered = List.filled_by(199, _ => site.plant(natives.sun, phlox, 5))
+    entered = List.filled_by(199, _ => site.plant(garden.bed, phlox, 5))
 
     first = site.contractor.get("{site.path}/plantings?species_id={phlox}")
     second =
       site.contractor.get("{site.path}/plantings?species_id={phlox}&after={first.text_at("next")}")
     found = [first, second].flat_map(page => items(page).map(item => item.int_at("id")))
     expect found == entered
-    swaps = found.map(planting => new_swap(planting, natives.sedge, 5))
-      + [new_swap(ferns, natives.sedge, 4, "2027-03-01")]
+    swaps = found.map(planting => new_swap(planting, garden.sedge, 5))
+      + [new_swap(moved_ferns, garden.sedge, 4, "2027-03-01")]
     approved = site.approve(site.ask_together(swaps))
     expect items(approved, "requests").map(request => request.int_at("planting_id"))
-      == found + [ferns]
+      == found + [moved_ferns]
 
     var page = site.owner.get("{site.path}/warranties"), lines = site.covered()
     for _ in 0..2 {
@@ -371,9 +375,9 @@ test "a package of 200 swaps clears a shortage, and each warranty follows its ow
       lines += site.covered(query)
     }
 
-    expect lines[..2] == ["6 Fern in Sun to 2028-04-15", "10 Aster in Shade to 2028-04-15"]
-    expect lines[2..201].all(line => line == "5 Sedge in Sun to 2028-04-15")
-    expect lines[201..] == ["4 Sedge in Sun to 2028-04-15"]
+    expect lines[..2] == ["6 Fern in Border to 2028-04-15", "10 Aster in Shade to 2028-04-15"]
+    expect lines[2..201].all(line => line == "5 Sedge in Border to 2028-04-15")
+    expect lines[201..] == ["4 Sedge in Border to 2028-04-15"]
     expect page.text_at("items.1.replaced_species") == "Fern"
     expect page.text_at("items.1.original_species") == "Aster"
   })
@@ -381,14 +385,16 @@ test "a package of 200 swaps clears a shortage, and each warranty follows its ow
 
 test "a package and a request that would each pass alone can't break a quota together" {
   with_server(() => {
-    natives = new_natives()
-    site = natives.site
-    _ = site.set_quota(natives.aster, 6)
+    garden = new_garden()
+    site = garden.site
+    _ = garden.plant_ferns()
+    garden.require_natives()
+    _ = site.set_quota(garden.aster, 6)
     package = site.ask_together([
-      new_swap(natives.asters, natives.sedge, 2),
-      new_swap(natives.asters, natives.fern, 1),
+      new_swap(garden.asters, garden.sedge, 2),
+      new_swap(garden.asters, garden.fern, 1),
     ])
-    lone = site.ask(natives.asters, natives.sedge, 2, "2027-04-15")
+    lone = site.ask(garden.asters, garden.sedge, 2, "2027-04-15")
     refusal = race(site, package, lone)
 
     asters = site.owner.get("{site.path}/quotas").int_at("items.0.plants")
@@ -405,10 +411,12 @@ test "a package and a request that would each pass alone can't break a quota tog
 test "two packages can't replace the same plants, and nor can one that's approved twice" {
   is_same = each(false, true)
   with_server(() => {
-    natives = new_natives()
-    site = natives.site
-    first = site.ask_together(natives.trade())
-    refusal = race(site, first, if is_same { first } else { site.ask_together(natives.trade()) })
+    garden = new_garden()
+    (site, ferns) = (garden.site, garden.plant_ferns())
+    garden.require_natives()
+    first = site.ask_together(garden.trade(ferns))
+    refusal =
+      race(site, first, if is_same { first } else { site.ask_together(garden.trade(ferns)) })
     if is_same {
       expect refusal.text_at("code") == "already_decided"
     } else {
@@ -421,13 +429,12 @@ test "two packages can't replace the same plants, and nor can one that's approve
 
 test "a quota that's raised during a package's approval still holds" {
   with_server(() => {
-    natives = new_natives()
-    site = natives.site
-    natives.lift_quotas()
-    package = site.ask_together(List.filled(2, new_swap(natives.asters, natives.sedge, 2)))
+    garden = new_garden()
+    site = garden.site
+    package = site.ask_together(List.filled(2, new_swap(garden.asters, garden.sedge, 2)))
     (approval, raise) = simulate(
       only: [],
-      () => tasks.all(() => site.approve(package), () => site.set_quota(natives.aster, 7)),
+      () => tasks.all(() => site.approve(package), () => site.set_quota(garden.aster, 7)),
     )
     expect [approval.status(), raise.status()].sorted() == [200, 409]
     site.expect_whole(package, if approval.status() == 200 { "approved" } else { "pending" })
@@ -437,9 +444,10 @@ test "a quota that's raised during a package's approval still holds" {
 test "a package that's approved as it's rejected or withdrawn is decided once, and whole" {
   ending = each(Ending.all)
   with_server(() => {
-    natives = new_natives()
-    site = natives.site
-    package = site.ask_together(natives.trade())
+    garden = new_garden()
+    (site, ferns) = (garden.site, garden.plant_ferns())
+    garden.require_natives()
+    package = site.ask_together(garden.trade(ferns))
     (approval, other) = simulate(
       only: [],
       () => tasks.all(() => site.approve(package), () => site.end(package, ending)),
@@ -455,9 +463,10 @@ test "a package that's approved as it's rejected or withdrawn is decided once, a
 
 test "a member who reads during a package's approval sees all of it or none" {
   with_server(() => {
-    natives = new_natives()
-    site = natives.site
-    package = site.ask_together(natives.trade())
+    garden = new_garden()
+    (site, ferns) = (garden.site, garden.plant_ferns())
+    garden.require_natives()
+    package = site.ask_together(garden.trade(ferns))
     path = each(copy package, site.requests_in(package)[1], "{site.path}/warranties")
     before = site.owner.get(path)
     (approval, during) =
@@ -470,9 +479,10 @@ test "a member who reads during a package's approval sees all of it or none" {
 test "a package's approval that meets a fault is all or nothing, and a retry gets its answer" {
   set_time_limit(5m)
   with_server(() => {
-    natives = new_natives()
-    site = natives.site
-    package = site.ask_together(natives.trade())
+    garden = new_garden()
+    (site, ferns) = (garden.site, garden.plant_ferns())
+    garden.require_natives()
+    package = site.ask_together(garden.trade(ferns))
     designer = site.designer.with_header("idempotency-key", "once")
 
     first = simulate(() => designer.post("{package}/approve", ""))

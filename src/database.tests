@@ -186,9 +186,9 @@ test "season and spacing limit no designer's planting, and no later correction" 
 test "the database refuses a replacement that isn't what was asked for" {
   with_pending_request(garden => {
     site = garden.site
-    (fern, more) = (site.add_species("Fern"), site.plant(garden.bed, garden.aster, 10))
+    more = site.plant(garden.bed, garden.aster, 10)
     for saved in [
-      Saved { species_id: fern },
+      Saved { species_id: garden.fern },
       Saved { quantity: 3 },
       Saved { quantity: 5 },
       Saved { planted_on: "2027-05-02" },

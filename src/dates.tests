@@ -1,20 +1,8 @@
 import tasks
 import server/scenarios
-import ./scenes {
-  Garden, new_garden, obstacles, planting_body, request_body, set_clock, with_server,
-}
+import ./scenes { Garden, obstacles, planting_body, request_body, set_clock, with_january_garden }
 
 with scenarios
-
-// It's 2027-01-06, and sedge is in season all year.
-fn with_january_garden(scene: fn(Garden)) {
-  with_server(() => {
-    set_clock("2027-01-06T09:00:00Z")
-    garden = new_garden()
-    garden.correct_sedge(start: "01-01", end: "12-31")
-    scene(garden)
-  })
-}
 
 fn ask_for_a_sedge(garden: Garden, date: Str) -> Text {
   garden.site.ask(garden.asters, garden.sedge, 1, date)

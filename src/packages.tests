@@ -1,6 +1,6 @@
 import json
 import server/scenarios { Reply }
-import ./scenes { Ending, new_garden, new_natives, new_swap, package_body, with_server }
+import ./scenes { Ending, new_garden, new_swap, package_body, with_server }
 
 with scenarios
 
@@ -8,14 +8,16 @@ fn has(reply: Reply, field: Str) -> Bool { reply.body.contains("\"{field}\":") }
 
 test "a contractor sends a package, and each swap becomes one of its requests" {
   with_server(() => {
-    natives = new_natives()
-    (site, path) = (natives.site, "{natives.site.path}/packages")
+    garden = new_garden()
+    ferns = garden.plant_ferns()
+    garden.require_natives()
+    (site, path) = (garden.site, "{garden.site.path}/packages")
     for other in [site.designer, site.owner] {
-      expect other.post(path, package_body(natives.trade())).status() == 403
+      expect other.post(path, package_body(garden.trade(ferns))).status() == 403
     }
 
-    lone = site.ask(natives.asters, natives.sedge, 1)
-    sent = site.send(natives.trade())
+    lone = site.ask(garden.asters, garden.sedge, 1)
+    sent = site.send(garden.trade(ferns))
     expect sent.status() == 201 and sent.text_at("status") == "pending"
     expect sent.text_at("note") == "Sold out" and not has(sent, "decided_at")
     expect sent.text_at("requested_by") == site.owner.get(lone).text_at("requested_by")
@@ -23,7 +25,7 @@ test "a contractor sends a package, and each swap becomes one of its requests" {
       ["bed", "species", "replaced_species"].map(name => sent.text_at("requests.{i}.{name}"))
     })
 
-    expect names == [["Sun", "Fern", "Aster"], ["Shade", "Aster", "Fern"]]
+    expect names == [["Border", "Fern", "Aster"], ["Shade", "Aster", "Fern"]]
     expect site.owner.get("{path}/{sent.int_at("id")}").body == sent.body
 
     listed = site.owner.get("{site.path}/requests")
@@ -36,10 +38,10 @@ test "a contractor sends a package, and each swap becomes one of its requests" {
 
 test "packages are listed by status and in pages, without their requests" {
   with_server(() => {
-    natives = new_natives()
-    (site, path) = (natives.site, "{natives.site.path}/packages")
+    garden = new_garden()
+    (site, path) = (garden.site, "{garden.site.path}/packages")
     for _ in 0..101 {
-      _ = site.ask_together([new_swap(natives.asters, natives.sedge, 1)])
+      _ = site.ask_together([new_swap(garden.asters, garden.sedge, 1)])
     }
 
     first = site.owner.get("{path}?status=pending")
@@ -52,17 +54,17 @@ test "packages are listed by status and in pages, without their requests" {
 
 test "a swap that would be refused alone refuses its package, and nothing is saved" {
   with_server(() => {
-    (natives, park) = (new_natives(), new_garden("park"))
-    (site, good) = (natives.site, new_swap(natives.asters, natives.sedge, 1))
-    same = site.send([good, new_swap(natives.asters, natives.aster, 1)])
+    (garden, park) = (new_garden(), new_garden("park"))
+    (site, good) = (garden.site, new_swap(garden.asters, garden.sedge, 1))
+    same = site.send([good, new_swap(garden.asters, garden.aster, 1)])
     expect same.status() == 400 and same.text_at("code") == "same_species"
     expect same.text_at("field") == "swaps[1]"
 
     for (status, field, bad) in [
-      (404, "swaps[1]", new_swap(park.asters, natives.sedge, 1)),
-      (404, "swaps[1]", new_swap(natives.asters, park.sedge, 1)),
-      (400, "swaps[1].quantity", new_swap(natives.asters, natives.sedge, 0)),
-      (400, "swaps[1].planted_on", new_swap(natives.asters, natives.sedge, 1, "3000-01-01")),
+      (404, "swaps[1]", new_swap(park.asters, garden.sedge, 1)),
+      (404, "swaps[1]", new_swap(garden.asters, park.sedge, 1)),
+      (400, "swaps[1].quantity", new_swap(garden.asters, garden.sedge, 0)),
+      (400, "swaps[1].planted_on", new_swap(garden.asters, garden.sedge, 1, "3000-01-01")),
     ] {
       refusal = site.send([good, bad])
       alone = site.contractor.post("{site.path}/requests", json.encode(bad))
@@ -79,26 +81,26 @@ test "a swap that would be refused alone refuses its package, and nothing is sav
 
 test "a package's request can't be decided alone, and holds its planting" {
   with_server(() => {
-    natives = new_natives()
-    site = natives.site
-    request = site.requests_in(site.ask_together(natives.trade()))[0]
+    garden = new_garden()
+    (site, ferns) = (garden.site, garden.plant_ferns())
+    garden.require_natives()
+    request = site.requests_in(site.ask_together(garden.trade(ferns)))[0]
     for refusal in [site.approve(request)] + Ending.all.map(ending => site.end(request, ending)) {
       expect refusal.status() == 409 and refusal.text_at("code") == "in_package"
     }
 
     expect site.owner.post("{request}/approve", "").status() == 403
     expect site.add_member("bo", "contractor").client.post("{request}/withdraw", "").status() == 404
-    expect site.designer.delete("{site.path}/plantings/{natives.asters}").text_at("code")
-      == "in_use"
+    expect site.designer.delete("{site.path}/plantings/{garden.asters}").text_at("code") == "in_use"
   })
 }
 
 test "a designer rejects a package, and it keeps its requests once their plantings have gone" {
   with_server(() => {
-    (natives, park) = (new_natives(), new_garden("park"))
-    (site, reason) = (natives.site, `{"reason":"Too dull"}`)
-    package = site.ask_together(natives.trade())
-    natives.lift_quotas()
+    (garden, park) = (new_garden(), new_garden("park"))
+    ferns = garden.plant_ferns()
+    (site, reason) = (garden.site, `{"reason":"Too dull"}`)
+    package = site.ask_together(garden.trade(ferns))
     expect park.site.designer.get(package).status() == 404
     expect site.owner.post("{package}/approve", "").status() == 403
     expect site.contractor.post("{package}/reject", reason).status() == 403
@@ -109,7 +111,7 @@ test "a designer rejects a package, and it keeps its requests once their plantin
     expect rejected.text_at("rejection_reason") == "Too dull"
     site.expect_whole(package, "rejected")
 
-    expect site.designer.delete("{site.path}/plantings/{natives.asters}").status() == 204
+    expect site.designer.delete("{site.path}/plantings/{garden.asters}").status() == 204
     shown = site.owner.get(package)
     expect shown.int_at("requests.size") == 2 and shown.text_at("requests.1.bed") == "Shade"
     expect shown.text_at("requests.0.species") == "Fern"
@@ -121,9 +123,10 @@ test "a designer rejects a package, and it keeps its requests once their plantin
 
 test "only its author withdraws a package" {
   with_server(() => {
-    natives = new_natives()
-    site = natives.site
-    package = site.ask_together(natives.trade())
+    garden = new_garden()
+    (site, ferns) = (garden.site, garden.plant_ferns())
+    garden.require_natives()
+    package = site.ask_together(garden.trade(ferns))
     expect site.designer.post("{package}/withdraw", "").status() == 403
     expect site.add_member("bo", "contractor").client.post("{package}/withdraw", "").status() == 404
     site.expect_whole(package, "pending")
@@ -137,10 +140,12 @@ test "only its author withdraws a package" {
 
 test "a package ends once, and leaves other requests and packages pending" {
   with_server(() => {
-    natives = new_natives()
-    site = natives.site
-    lone = site.ask(natives.asters, natives.sedge, 1)
-    (package, other) = (site.ask_together(natives.trade()), site.ask_together(natives.trade()))
+    garden = new_garden()
+    (site, ferns) = (garden.site, garden.plant_ferns())
+    garden.require_natives()
+    lone = site.ask(garden.asters, garden.sedge, 1)
+    (package, other) =
+      (site.ask_together(garden.trade(ferns)), site.ask_together(garden.trade(ferns)))
     ending = each(Ending.all)
     expect site.end(package, ending).status() == 200
 

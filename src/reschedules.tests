@@ -1,7 +1,7 @@
 import tasks
 import server/scenarios
 import ./scenes {
-  Natives, Site, date_body, items, new_natives, new_swap, planting_body, with_server,
+  Garden, Site, date_body, items, new_swap, planting_body, with_january_garden, with_server,
 }
 
 with scenarios
@@ -20,46 +20,45 @@ fn dates_shown(site: Site) -> List<Text> {
   items(site.owner.get("{site.path}/warranties")).map(item => item.text_at("planted_on"))
 }
 
-// It's 2027-01-06, with ten asters and ten ferns for 2027-04-01, and no quotas.
-fn with_beds(scene: fn(Natives)) {
-  with_server(() => {
-    natives = new_natives()
-    natives.lift_quotas()
-    scene(natives)
+// The garden also has ferns, whose cover no other planting's move may change.
+fn with_ferns(scene: fn(Garden)) {
+  with_january_garden(garden => {
+    _ = garden.plant_ferns()
+    scene(garden)
   })
 }
 
 test "a planting is rescheduled later, to the same date and earlier, and its warranty follows" {
-  with_beds(natives => {
-    (site, asters) = (natives.site, natives.asters)
+  with_ferns(garden => {
+    (site, asters) = (garden.site, garden.asters)
     moved = site.reschedule(asters, "2027-05-20")
     expect moved.status() == 200 and moved.text_at("planted_on") == "2027-05-20"
     expect moved.int_at("quantity") == 10 and moved.int_at("remaining") == 10
     expect moved.body == site.owner.get("{site.path}/plantings/{asters}").body
-    expect site.covered() == ["10 Aster in Sun to 2028-05-20", ferns_as_entered]
+    expect site.covered() == ["10 Aster in Border to 2028-05-20", ferns_as_entered]
     expect dates_shown(site) == ["2027-05-20", "2027-04-01"]
 
     before = read_all(site)
     expect site.reschedule(asters, "2027-05-20").body == moved.body and read_all(site) == before
 
     expect site.reschedule(asters, "2027-03-10").status() == 200
-    expect site.covered() == ["10 Aster in Sun to 2028-03-10", ferns_as_entered]
+    expect site.covered() == ["10 Aster in Border to 2028-03-10", ferns_as_entered]
   })
 }
 
 test "a rescheduled planting may leave the owner's list and come back, and its quota counts it" {
-  with_server(() => {
-    natives = new_natives()
-    (site, asters) = (natives.site, natives.asters)
+  with_ferns(garden => {
+    (site, asters) = (garden.site, garden.asters)
+    garden.require_natives()
     expect site.reschedule(asters, "2028-02-29").status() == 200
-    expect site.covered() == ["10 Aster in Sun to 2029-02-28", ferns_as_entered]
+    expect site.covered() == ["10 Aster in Border to 2029-02-28", ferns_as_entered]
 
     expect site.reschedule(asters, "2026-01-05").status() == 200
     expect site.covered() == [ferns_as_entered]
     expect site.owner.get("{site.path}/quotas").int_at("items.0.plants") == 10
 
     expect site.reschedule(asters, "2026-01-06").status() == 200
-    expect site.covered() == ["10 Aster in Sun to 2027-01-06", ferns_as_entered]
+    expect site.covered() == ["10 Aster in Border to 2027-01-06", ferns_as_entered]
   })
 }
 
@@ -73,15 +72,15 @@ test "a rescheduled planting gets its own project's term, in or out of season" {
 }
 
 test "a replacement is rescheduled, and its request reads as it did" {
-  with_beds(natives => {
-    site = natives.site
-    request = site.ask(natives.asters, natives.sedge, 4, "2027-04-15")
+  with_ferns(garden => {
+    site = garden.site
+    request = site.ask(garden.asters, garden.sedge, 4, "2027-04-15")
     approval = site.approve(request)
     moved = site.reschedule(approval.int_at("replacement_id"), "2027-05-10")
-    expect moved.status() == 200 and moved.int_at("replaced_id") == natives.asters
+    expect moved.status() == 200 and moved.int_at("replaced_id") == garden.asters
 
     expect site.covered()
-      == ["6 Aster in Sun to 2028-04-01", ferns_as_entered, "4 Sedge in Sun to 2028-05-10"]
+      == ["6 Aster in Border to 2028-04-01", ferns_as_entered, "4 Sedge in Border to 2028-05-10"]
     expect dates_shown(site) == ["2027-04-01", "2027-04-01", "2027-05-10"]
     expect site.owner.get("{site.path}/warranties").text_at("items.2.replaced_species") == "Aster"
     expect site.owner.get(request).body == approval.body
@@ -89,47 +88,47 @@ test "a replacement is rescheduled, and its request reads as it did" {
 }
 
 test "one of a package's replacements is rescheduled, and the package reads as it did" {
-  with_beds(natives => {
-    site = natives.site
-    package = site.ask_together(natives.trade())
+  with_january_garden(garden => {
+    site = garden.site
+    package = site.ask_together(garden.trade(garden.plant_ferns()))
     approval = site.approve(package)
     expect site.reschedule(approval.int_at("requests.0.replacement_id"), "2027-05-01").status()
       == 200
-    expect site.covered() == ["10 Fern in Sun to 2028-05-01", "10 Aster in Shade to 2028-04-15"]
+    expect site.covered() == ["10 Fern in Border to 2028-05-01", "10 Aster in Shade to 2028-04-15"]
     expect site.owner.get(package).body == approval.body
   })
 }
 
 test "a request or a package on a rescheduled planting stays pending, with its own date" {
-  with_beds(natives => {
-    site = natives.site
+  with_ferns(garden => {
+    site = garden.site
     pending = if each(false, true) {
-      site.ask_together([new_swap(natives.asters, natives.sedge, 4, "2027-06-10")])
+      site.ask_together([new_swap(garden.asters, garden.sedge, 4, "2027-06-10")])
     } else {
-      site.ask(natives.asters, natives.sedge, 4, "2027-06-10")
+      site.ask(garden.asters, garden.sedge, 4, "2027-06-10")
     }
 
     before = site.owner.get(pending)
-    expect site.reschedule(natives.asters, "2027-06-01").status() == 200
+    expect site.reschedule(garden.asters, "2027-06-01").status() == 200
     expect before.text_at("status") == "pending" and site.owner.get(pending).body == before.body
 
     expect site.approve(pending).status() == 200
     expect site.covered()
-      == ["6 Aster in Sun to 2028-06-01", ferns_as_entered, "4 Sedge in Sun to 2028-06-10"]
+      == ["6 Aster in Border to 2028-06-01", ferns_as_entered, "4 Sedge in Border to 2028-06-10"]
   })
 }
 
 test "rescheduling takes a likely date, a designer and one of the project's plantings" {
-  with_beds(natives => {
-    (site, asters, park) = (natives.site, natives.asters, scenes.new_garden("park"))
-    (path, deleted) = ("{site.path}/plantings", site.plant(natives.sun, natives.sedge, 1))
+  with_ferns(garden => {
+    (site, asters, park) = (garden.site, garden.asters, scenes.new_garden("park"))
+    (path, deleted) = ("{site.path}/plantings", site.plant(garden.bed, garden.sedge, 1))
     expect site.designer.delete("{path}/{deleted}").status() == 204
     before = read_all(site) + read_all(park.site)
 
     expect site.reschedule(asters, "2032-01-07").text_at("code") == "date_too_far"
     for date in ["2032-01-07", "3027-04-15", "1899-12-31", "2027-02-29"] {
       refused = site.reschedule(asters, date)
-      as_new = site.designer.post(path, planting_body(natives.sun, natives.aster, 1, date))
+      as_new = site.designer.post(path, planting_body(garden.bed, garden.aster, 1, date))
       expect refused.status() == 400 and refused.body == as_new.body
     }
 
@@ -143,22 +142,22 @@ test "rescheduling takes a likely date, a designer and one of the project's plan
     expect read_all(site) + read_all(park.site) == before
 
     expect site.reschedule(asters, "2032-01-06").status() == 200
-    expect site.covered() == ["10 Aster in Sun to 2033-01-06", ferns_as_entered]
+    expect site.covered() == ["10 Aster in Border to 2033-01-06", ferns_as_entered]
   })
 }
 
 test "a rescheduling that's resent under its key gets its first reply, and undoes no later one" {
-  with_beds(natives => {
-    site = natives.site
+  with_ferns(garden => {
+    site = garden.site
     designer = site.designer.with_header("idempotency-key", "once")
-    route = "{site.path}/plantings/{natives.asters}/reschedule"
+    route = "{site.path}/plantings/{garden.asters}/reschedule"
     first = designer.post(route, date_body("2027-05-01"))
-    expect site.reschedule(natives.asters, "2027-05-20").status() == 200
+    expect site.reschedule(garden.asters, "2027-05-20").status() == 200
 
     repeat = designer.post(route, date_body("2027-05-01"))
     expect repeat.status() == 200 and repeat.body == first.body
     expect repeat.text_at("planted_on") == "2027-05-01"
-    expect site.covered() == ["10 Aster in Sun to 2028-05-20", ferns_as_entered]
+    expect site.covered() == ["10 Aster in Border to 2028-05-20", ferns_as_entered]
     expect dates_shown(site) == ["2027-05-20", "2027-04-01"]
   })
 }
@@ -173,10 +172,10 @@ fn expect_blocked(site: Site, planting: Int, date: Str, code: Str) {
 }
 
 test "a replacement can't be rescheduled out of its season, as that is now" {
-  with_beds(natives => {
-    site = natives.site
+  with_ferns(garden => {
+    site = garden.site
     phlox = site.add_species("Phlox")
-    planting = site.swap(natives.asters, phlox, 4, "2027-04-15")
+    planting = site.swap(garden.asters, phlox, 4, "2027-04-15")
     expect_blocked(site, planting, "2027-06-01", "out_of_season")
     expect site.reschedule(planting, "2027-05-31").status() == 200
 
@@ -191,9 +190,9 @@ test "a replacement can't be rescheduled out of its season, as that is now" {
 }
 
 test "a replacement can't be rescheduled over five years from the day of its approval" {
-  with_beds(natives => {
-    site = natives.site
-    sedges = site.swap(natives.asters, natives.sedge, 4, "2027-04-15")
+  with_ferns(garden => {
+    site = garden.site
+    sedges = site.swap(garden.asters, garden.sedge, 4, "2027-04-15")
     expect site.reschedule(sedges, "2032-01-07").status() == 400  // as for a new planting
 
     scenes.set_clock("2029-01-06T09:00:00Z")
@@ -208,22 +207,22 @@ test "a replacement can't be rescheduled over five years from the day of its app
 }
 
 test "a replacement that's rescheduled earlier keeps the cover of the plants that it replaced" {
-  with_beds(natives => {
-    site = natives.site
-    sedges = site.swap(natives.asters, natives.sedge, 10, "2027-04-15")
+  with_ferns(garden => {
+    site = garden.site
+    sedges = site.swap(garden.asters, garden.sedge, 10, "2027-04-15")
     for (date, ends_on) in [("2027-04-10", "2028-04-10"), ("2026-01-05", "2028-04-01")] {
       expect site.reschedule(sedges, date).text_at("planted_on") == date
-      expect site.covered() == [ferns_as_entered, "10 Sedge in Sun to {ends_on}"]
+      expect site.covered() == [ferns_as_entered, "10 Sedge in Border to {ends_on}"]
     }
   })
 }
 
 test "a replaced planting that's rescheduled later leaves none of its chain with less cover" {
-  with_beds(natives => {
-    (site, asters) = (natives.site, natives.asters)
-    sedges = site.swap(asters, natives.sedge, 7, "2027-04-15")
-    ferns = site.swap(sedges, natives.fern, 2, "2027-04-20")
-    _ = site.swap(asters, natives.fern, 3, "2027-09-01")
+  with_ferns(garden => {
+    (site, asters) = (garden.site, garden.asters)
+    sedges = site.swap(asters, garden.sedge, 7, "2027-04-15")
+    ferns = site.swap(sedges, garden.fern, 2, "2027-04-20")
+    _ = site.swap(asters, garden.fern, 3, "2027-09-01")
     dates = dates_shown(site)
     covered_to = [
       (sedges, "2027-05-01", ["2028-05-01", "2028-05-01", "2028-09-01"]),
@@ -239,9 +238,9 @@ test "a replaced planting that's rescheduled later leaves none of its chain with
       expect site.reschedule(planting, date).status() == 200
       expect site.covered() == [
         ferns_as_entered,
-        "5 Sedge in Sun to {ends[0]}",
-        "2 Fern in Sun to {ends[1]}",
-        "3 Fern in Sun to {ends[2]}",
+        "5 Sedge in Border to {ends[0]}",
+        "2 Fern in Border to {ends[1]}",
+        "3 Fern in Border to {ends[2]}",
       ]
       expect dates_shown(site)[2..] == dates[2..]
     }
@@ -251,9 +250,9 @@ test "a replaced planting that's rescheduled later leaves none of its chain with
 // ## Correcting a date
 
 // Four of the asters become sedges, and two of those become ferns. Returns the sedges' id.
-fn swap_twice(natives: Natives) -> Int {
-  sedges = natives.site.swap(natives.asters, natives.sedge, 4, "2027-04-15")
-  _ = natives.site.swap(sedges, natives.fern, 2, "2027-05-01")
+fn swap_twice(garden: Garden) -> Int {
+  sedges = garden.site.swap(garden.asters, garden.sedge, 4, "2027-04-15")
+  _ = garden.site.swap(sedges, garden.fern, 2, "2027-05-01")
   sedges
 }
 
@@ -261,16 +260,16 @@ fn swap_twice(natives: Natives) -> Int {
 fn expect_move(site: Site, planting: Int, date: Str, ends: [Str]) {
   expect site.reschedule(planting, date).status() == 200
   expect site.covered() == [
-    "6 Aster in Sun to {ends[0]}",
+    "6 Aster in Border to {ends[0]}",
     ferns_as_entered,
-    "2 Sedge in Sun to {ends[1]}",
-    "2 Fern in Sun to {ends[2]}",
+    "2 Sedge in Border to {ends[1]}",
+    "2 Fern in Border to {ends[2]}",
   ]
 }
 
 test "a mistyped year that's corrected leaves no cover behind, all down the chain" {
-  with_beds(natives => {
-    (site, asters, _) = (natives.site, natives.asters, swap_twice(natives))
+  with_ferns(garden => {
+    (site, asters, _) = (garden.site, garden.asters, swap_twice(garden))
     for (date, ends) in [
       ("2031-04-01", ["2032-04-01", "2032-04-01", "2032-04-01"]),
       ("2027-04-20", ["2028-04-20", "2028-04-20", "2028-05-01"]),
@@ -283,8 +282,8 @@ test "a mistyped year that's corrected leaves no cover behind, all down the chai
 }
 
 test "a replacement's own date holds up the cover below it, until that date moves" {
-  with_beds(natives => {
-    (site, asters, sedges) = (natives.site, natives.asters, swap_twice(natives))
+  with_ferns(garden => {
+    (site, asters, sedges) = (garden.site, garden.asters, swap_twice(garden))
     expect_move(site, sedges, "2029-06-01", ["2028-04-01", "2030-06-01", "2030-06-01"])
     expect_move(site, asters, "2031-04-01", ["2032-04-01", "2032-04-01", "2032-04-01"])
     expect_move(site, asters, "2027-04-01", ["2028-04-01", "2030-06-01", "2030-06-01"])
@@ -322,14 +321,14 @@ test "cover that a mistyped year brought back ends again when that's corrected" 
 // ## Races and faults
 
 test "two designers who reschedule a planting at once leave one's date, with that date's cover" {
-  with_beds(natives => {
-    site = natives.site
+  with_ferns(garden => {
+    site = garden.site
     other = site.add_member("second designer", "designer").client
-    route = "{site.path}/plantings/{natives.asters}/reschedule"
+    route = "{site.path}/plantings/{garden.asters}/reschedule"
     (one, two) = simulate(
       only: [],
       () => tasks.all(
-        () => site.reschedule(natives.asters, "2027-05-20"),
+        () => site.reschedule(garden.asters, "2027-05-20"),
         () => other.post(route, date_body("2027-06-10")),
       ),
     )
@@ -337,20 +336,20 @@ test "two designers who reschedule a planting at once leave one's date, with tha
     expect one.text_at("planted_on") == "2027-05-20" and two.text_at("planted_on") == "2027-06-10"
     expect (dates_shown(site)[0], site.covered()[0]) is (
       "2027-05-20",
-      "10 Aster in Sun to 2028-05-20",
-    ) | ("2027-06-10", "10 Aster in Sun to 2028-06-10")
+      "10 Aster in Border to 2028-05-20",
+    ) | ("2027-06-10", "10 Aster in Border to 2028-06-10")
   })
 }
 
 test "a planting that's rescheduled as a swap of it is approved ends the same in either order" {
   is_package = each(false, true)
-  with_beds(natives => {
-    (site, asters) = (natives.site, natives.asters)
+  with_ferns(garden => {
+    (site, asters) = (garden.site, garden.asters)
     other = site.add_member("second designer", "designer").client
     asked = if is_package {
-      site.ask_together([new_swap(asters, natives.sedge, 4)])
+      site.ask_together([new_swap(asters, garden.sedge, 4)])
     } else {
-      site.ask(asters, natives.sedge, 4, "2027-04-15")
+      site.ask(asters, garden.sedge, 4, "2027-04-15")
     }
 
     (moved, approval) = simulate(
@@ -363,20 +362,20 @@ test "a planting that's rescheduled as a swap of it is approved ends the same in
 
     expect moved.status() == 200 and approval.body == site.owner.get(asked).body
     expect site.covered()
-      == ["6 Aster in Sun to 2028-07-01", ferns_as_entered, "4 Sedge in Sun to 2028-07-01"]
+      == ["6 Aster in Border to 2028-07-01", ferns_as_entered, "4 Sedge in Border to 2028-07-01"]
     expect dates_shown(site) == ["2027-07-01", "2027-04-01", "2027-04-15"]
   })
 }
 
 test "a planting that's rescheduled as it's deleted is gone, with its warranty" {
-  with_beds(natives => {
-    site = natives.site
+  with_ferns(garden => {
+    site = garden.site
     other = site.add_member("second designer", "designer").client
     (moved, deletion) = simulate(
       only: [],
       () => tasks.all(
-        () => site.reschedule(natives.asters, "2027-07-01"),
-        () => other.delete("{site.path}/plantings/{natives.asters}"),
+        () => site.reschedule(garden.asters, "2027-07-01"),
+        () => other.delete("{site.path}/plantings/{garden.asters}"),
       ),
     )
 
@@ -386,14 +385,14 @@ test "a planting that's rescheduled as it's deleted is gone, with its warranty" 
 }
 
 test "an owner who reads as a planting is rescheduled sees all of it or none" {
-  with_beds(natives => {
-    (site, path) = (natives.site, "{natives.site.path}/warranties")
-    _ = site.swap(natives.asters, natives.sedge, 4, "2027-04-15")
+  with_ferns(garden => {
+    (site, path) = (garden.site, "{garden.site.path}/warranties")
+    _ = site.swap(garden.asters, garden.sedge, 4, "2027-04-15")
     before = site.owner.get(path)
     (moved, during) = simulate(
       only: [],
       () => tasks.all(
-        () => site.reschedule(natives.asters, "2027-07-01"),
+        () => site.reschedule(garden.asters, "2027-07-01"),
         () => site.owner.get(path),
       ),
     )
@@ -405,18 +404,18 @@ test "an owner who reads as a planting is rescheduled sees all of it or none" {
 
 test "a rescheduling that meets a fault is all or nothing, and a retry gets its answer" {
   set_time_limit(5m)
-  with_beds(natives => {
-    site = natives.site
-    _ = site.swap(natives.asters, natives.sedge, 4, "2027-04-15")
+  with_ferns(garden => {
+    site = garden.site
+    _ = site.swap(garden.asters, garden.sedge, 4, "2027-04-15")
     designer = site.designer.with_header("idempotency-key", "once")
-    route = "{site.path}/plantings/{natives.asters}/reschedule"
+    route = "{site.path}/plantings/{garden.asters}/reschedule"
     before = read_all(site)
 
     first = simulate(() => designer.post(route, date_body("2027-07-01")))
     after_fault = read_all(site)
     expect designer.post(route, date_body("2027-07-01")).text_at("planted_on") == "2027-07-01"
     expect site.covered()
-      == ["6 Aster in Sun to 2028-07-01", ferns_as_entered, "4 Sedge in Sun to 2028-07-01"]
+      == ["6 Aster in Border to 2028-07-01", ferns_as_entered, "4 Sedge in Border to 2028-07-01"]
     expect after_fault == read_all(site)
       or (after_fault == before and first.end is not :status(200))
   })

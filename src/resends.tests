@@ -3,8 +3,8 @@ import tasks
 import server/scenarios { Reply, TestClient, day, move_clock }
 import server/test_db
 import ./scenes {
-  Garden, add_person, items, new_garden, new_natives, new_site, obstacles, package_body,
-  request_body, with_server,
+  Garden, add_person, items, new_garden, new_site, obstacles, package_body, request_body,
+  with_server,
 }
 import ./writes { Write }
 
@@ -67,9 +67,11 @@ test "a repeat shows nothing that's been deleted, and nothing to a member who's 
 
 test "a package that's sent twice at once is saved once" {
   with_server(() => {
-    natives = new_natives()
-    (contractor, path) = (keyed(natives.site.contractor), natives.site.path)
-    body = package_body(natives.trade())
+    garden = new_garden()
+    ferns = garden.plant_ferns()
+    garden.require_natives()
+    (contractor, path) = (keyed(garden.site.contractor), garden.site.path)
+    body = package_body(garden.trade(ferns))
     replies =
       simulate(only: [], () => tasks.map_index(2, _ => contractor.post("{path}/packages", body)))
     expect replies.all(reply => reply.status() == 201 and reply.body == replies[0].body)
@@ -79,11 +81,12 @@ test "a package that's sent twice at once is saved once" {
 
 test "a package's decision gets its first reply again, and a blocked one is judged afresh" {
   with_server(() => {
-    natives = new_natives()
-    site = natives.site
-    package = site.ask_together(natives.trade()[..1])
+    garden = new_garden()
+    (site, ferns) = (garden.site, garden.plant_ferns())
+    garden.require_natives()
+    package = site.ask_together(garden.trade(ferns)[..1])
     expect obstacles(keyed(site.designer).post("{package}/approve", "")) == ["below_quota"]
-    natives.lift_quotas()
+    garden.lift_quotas()
 
     (client, verb, body) = each(
       (site.designer, "approve", ""),

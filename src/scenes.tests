@@ -26,6 +26,8 @@ pub fn items(reply: Reply, list: Str = "items") -> List<Reply> {
   })
 }
 
+// ## People and projects
+
 pub fn with_token(name: Str, token: Str) -> TestClient {
   as_user(name).with_header("authorization", "Bearer {token}")
 }
@@ -62,6 +64,8 @@ pub fn Site.add_member(self, name: Str, role: Str) -> Person {
   person
 }
 
+// ## The design
+
 pub fn species_body(
   name: Str,
   spread_cm: Int = 40,
@@ -79,6 +83,10 @@ pub fn species_body(
 // Its season is March to May.
 pub fn Site.add_species(self, name: Str, spread_cm: Int = 40) -> Int {
   @designer.post("{@path}/species", species_body(name, spread_cm)).int_at("id")
+}
+
+pub fn Site.add_all_year(self, name: Str, spread_cm: Int = 40) -> Int {
+  @designer.post("{@path}/species", species_body(name, spread_cm, "01-01", "12-31")).int_at("id")
 }
 
 pub fn bed_body(name: Str, spacing_cm: Int = 60) -> Text {
@@ -121,6 +129,8 @@ pub fn Site.set_quota(self, species: Int, minimum: Int) -> Reply {
   @designer.put("{@path}/quotas/{species}", json.object().put("minimum", minimum).finish())
 }
 
+// ## Requests
+
 // What a contractor sends, alone or in a package.
 pub data NewSwap is json.Json { planting_id: Int, species_id: Int, quantity: Int, planted_on: Text }
 
@@ -146,24 +156,6 @@ pub fn Site.ask(
 
 pub fn obstacles(reply: Reply) -> List<Text> {
   items(reply, "obstacles").map(obstacle => obstacle.text_at("code"))
-}
-
-// A site with a planting of ten asters on 2027-04-01, in a border where sedge would fit too.
-pub data Garden { site: Site, bed: Int, aster: Int, sedge: Int, asters: Int }
-
-pub fn new_garden(name: Str = "garden") -> Garden {
-  site = new_site(name)
-  (bed, aster, sedge) = (site.add_bed(), site.add_species("Aster"), site.add_species("Sedge"))
-  Garden { asters: site.plant(bed, aster, 10), site, bed, aster, sedge }
-}
-
-pub fn Garden.correct_sedge(self, spread_cm: Int = 40, start: Str = "03-01", end: Str = "05-31") {
-  body = species_body("Sedge", spread_cm, start, end)
-  expect @site.designer.put("{@site.path}/species/{@sedge}", body).status() == 200
-}
-
-pub fn Garden.correct_bed(self, name: Str = "Border", spacing_cm: Int = 60) {
-  expect @site.designer.put("{@site.path}/beds/{@bed}", bed_body(name, spacing_cm)).status() == 200
 }
 
 pub fn Site.approve(self, request: Str) -> Reply { @designer.post("{request}/approve", "") }
@@ -209,43 +201,6 @@ pub fn Site.requests_in(self, package: Str) -> List<Text> {
   items(@owner.get(package), "requests").map(request => "{@path}/requests/{request.int_at("id")}")
 }
 
-// A site on 2027-01-06, with ten asters in Sun and ten ferns in Shade, and a quota of ten for each.
-pub data Natives {
-  site: Site,
-  sun: Int,
-  aster: Int,
-  fern: Int,
-  sedge: Int,
-  asters: Int,
-  ferns: Int,
-}
-
-pub fn new_natives() -> Natives {
-  set_clock("2027-01-06T09:00:00Z")
-  site = new_site()
-  (sun, shade) = (site.add_bed("Sun"), site.add_bed("Shade"))
-  [aster, fern, sedge] =
-    ["Aster", "Fern", "Sedge"].map(name => site.add_all_year(name)) else panic("there are three")
-  (asters, ferns) = (site.plant(sun, aster, 10), site.plant(shade, fern, 10))
-  for native in [aster, fern] { expect site.set_quota(native, 10).status() == 200 }
-  Natives { site, sun, aster, fern, sedge, asters, ferns }
-}
-
-pub fn Site.add_all_year(self, name: Str, spread_cm: Int = 40) -> Int {
-  @designer.post("{@path}/species", species_body(name, spread_cm, "01-01", "12-31")).int_at("id")
-}
-
-// The asters and the ferns trade beds.
-pub fn Natives.trade(self) -> List<NewSwap> {
-  [new_swap(@asters, @fern, 10), new_swap(@ferns, @aster, 10)]
-}
-
-pub fn Natives.lift_quotas(self) {
-  for native in [@aster, @fern] {
-    expect @site.designer.delete("{@site.path}/quotas/{native}").status() == 204
-  }
-}
-
 // Expects a package to have this status, and each of its requests to share its decision.
 pub fn Site.expect_whole(self, package: Str, status: Str) {
   shown = json.decode<Decided>(@owner.get(package).body)
@@ -280,4 +235,54 @@ pub fn Site.quotas_in(self, package: Str) -> List<List<Int>> {
   items(@owner.get(package), "quotas").map(quota => {
     ["species_id", "minimum", "before", "after"].map(field => quota.int_at(field))
   })
+}
+
+// ## The garden
+
+// The scene that most tests start from. Its one bed, Border, has ten asters for 2027-04-01. Aster,
+// sedge and fern each fit there, and are in season all year. Here and in the tests, a name such as
+// `aster` is a species' id, and `asters` is a planting's.
+pub data Garden { site: Site, bed: Int, aster: Int, sedge: Int, fern: Int, asters: Int }
+
+pub fn new_garden(name: Str = "garden") -> Garden {
+  site = new_site(name)
+  (bed, aster) = (site.add_bed(), site.add_all_year("Aster"))
+  (sedge, fern) = (site.add_all_year("Sedge"), site.add_all_year("Fern"))
+  Garden { asters: site.plant(bed, aster, 10), site, bed, aster, sedge, fern }
+}
+
+// It's 2027-01-06, for tests that count years from today.
+pub fn with_january_garden(scene: fn(Garden)) {
+  with_server(() => {
+    set_clock("2027-01-06T09:00:00Z")
+    scene(new_garden())
+  })
+}
+
+pub fn Garden.correct_sedge(self, spread_cm: Int = 40, start: Str = "01-01", end: Str = "12-31") {
+  body = species_body("Sedge", spread_cm, start, end)
+  expect @site.designer.put("{@site.path}/species/{@sedge}", body).status() == 200
+}
+
+pub fn Garden.correct_bed(self, name: Str = "Border", spacing_cm: Int = 60) {
+  expect @site.designer.put("{@site.path}/beds/{@bed}", bed_body(name, spacing_cm)).status() == 200
+}
+
+// Adds ten ferns for 2027-04-01, in a second bed, Shade. Returns their planting's id.
+pub fn Garden.plant_ferns(self) -> Int { @site.plant(@site.add_bed("Shade"), @fern, 10) }
+
+// Gives aster and fern a quota of ten each, so that neither has a plant to spare.
+pub fn Garden.require_natives(self) {
+  for native in [@aster, @fern] { expect @site.set_quota(native, 10).status() == 200 }
+}
+
+pub fn Garden.lift_quotas(self) {
+  for native in [@aster, @fern] {
+    expect @site.designer.delete("{@site.path}/quotas/{native}").status() == 204
+  }
+}
+
+// The asters and the ferns trade beds.
+pub fn Garden.trade(self, ferns: Int) -> List<NewSwap> {
+  [new_swap(@asters, @fern, 10), new_swap(ferns, @aster, 10)]
 }

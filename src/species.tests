@@ -39,7 +39,8 @@ test "a renamed species keeps its history and its quota, and can't take another'
     (site, aster) = (garden.site, "{garden.site.path}/species/{garden.aster}")
     expect site.set_quota(garden.aster, 6).status() == 200
     expect site.approve(site.ask(garden.asters, garden.sedge, 4, "2027-04-15")).status() == 200
-    expect site.designer.put(aster, species_body("Wood aster")).status() == 200
+    expect site.designer.put(aster, species_body("Wood aster", 40, "01-01", "12-31")).status()
+      == 200
 
     covered = site.owner.get("{site.path}/warranties")
     for field in ["replaced_species", "original_species"] {

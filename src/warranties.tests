@@ -19,9 +19,8 @@ test "the warranty follows a chain of swaps, and remembers where it began" with 
   with_server(() => {
     garden = scenes.new_garden()
     site = garden.site
-    fern = site.add_species("Fern")
     sedges = site.swap(garden.asters, garden.sedge, 10)
-    ferns = site.swap(sedges, fern, 10, "2027-05-20")
+    ferns = site.swap(sedges, garden.fern, 10, "2027-05-20")
     expect site.covered() == ["10 Fern in Border to 2028-05-20"]
 
     // This one is dated earlier, so it keeps the cover that it took over.

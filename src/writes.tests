@@ -13,9 +13,8 @@ pub fn every_write(garden: Garden) -> List<Write> {
   (site, admin) = (garden.site, admin())
   (designer, contractor) = (site.designer, site.contractor)
   (guest, leaver) = (add_person("guest", "owner").id, site.add_member("leaver", "owner").id)
-  fern = site.add_species("Fern")
-  (ferns, spare) = (site.plant(garden.bed, fern, 1), site.plant(garden.bed, garden.sedge, 1))
-  expect site.set_quota(fern, 1).status() == 200
+  (ferns, spare) = (site.plant(garden.bed, garden.fern, 1), site.plant(garden.bed, garden.sedge, 1))
+  expect site.set_quota(garden.fern, 1).status() == 200
   for _ in 0..3 { _ = site.ask(garden.asters, garden.sedge, 1) }
   for _ in 0..3 {
     _ = site.ask_together([new_swap(garden.asters, garden.sedge, 1)])
@@ -39,7 +38,7 @@ pub fn every_write(garden: Garden) -> List<Write> {
     (designer, "POST …/plantings/:id/reschedule", "{ferns}", date_body("2027-04-02")),
     (designer, "DELETE …/plantings/:id", "{spare}", ""),
     (designer, "PUT …/quotas/:species_id", "{garden.aster}", `{"minimum":1}`),
-    (designer, "DELETE …/quotas/:species_id", "{fern}", ""),
+    (designer, "DELETE …/quotas/:species_id", "{garden.fern}", ""),
     (contractor, "POST …/requests", "", noted),
     (designer, "POST …/requests/:id/approve", "1", ""),
     (designer, "POST …/requests/:id/reject", "2", reason),
