@@ -5,7 +5,7 @@ import random
 import re
 import subprocess
 
-from two_servers import ADMIN, NEXT_SPRING, Project, call, ok, start, wait_for
+from harness import ADMIN, Garden, call, ok, servers
 
 README = (pathlib.Path(__file__).parent.parent / "README.md").read_text()
 SECTION = README.split("\n## Backups\n")[1].split("\n## ")[0]
@@ -19,57 +19,38 @@ def run(commands, succeeds=True):
     assert (done.returncode == 0) == succeeds, done.stderr
 
 
-class Server:
-    def __enter__(self):
-        self.process = start(0)
-        wait_for(0)
-        return self
-
-    def __exit__(self, *_):
-        self.process.terminate()
-        self.process.wait()
-
-
-def new_token(project, role):
-    project.tokens[role] = ok(ADMIN, "POST", f"/accounts/{project.ids[role]}/token")["token"]
-    return project.tokens[role]
-
-
 def read_all(project):
     return [project.send("designer", "GET", path) for path in ["", *(f"/{each}" for each in LISTS)]]
 
 
 def restore_after_a_theft():
     """A token is replaced after the backup, while a package is pending."""
-    with Server():
-        project = Project("theft")
-        bed = project.add("/beds", name="Border", spacing_cm=60)
-        aster, sedge = project.add_species("Aster"), project.add_species("Sedge")
-        date = {"planted_on": NEXT_SPRING}
-        asters = project.add("/plantings", bed_id=bed, species_id=aster, quantity=10, **date)
-        project.send("designer", "PUT", f"/quotas/{aster}", {"minimum": 6})
-        swap = {"planting_id": asters, "species_id": sedge, "quantity": 4, **date}
+    with servers():
+        project = Garden("theft")
+        swap = project.swap_body(project.plant_asters(10), 4)
+        project.require_asters(6)
         package = f"/packages/{project.add('/packages', swaps=[swap])}"
         at_backup = read_all(project)
         run(BACK_UP)
 
-        earlier = [*project.tokens.values(), new_token(project, "designer")]
+        earlier = [*project.tokens.values(), project.new_token("designer")]
         project.send("designer", "POST", f"{package}/reject", {"reason": "Too dull"})
 
     run(RESTORE)
-    with Server():
+    with servers():
         for token in earlier:
             status, body = call(token, "POST", f"{project.path}{package}/approve")
             assert status == 401, (status, body)
-        new_token(project, "designer")
+        project.new_token("designer")
 
-    with Server():
+    with servers():
         assert read_all(project) == at_backup
         assert project.send("designer", "GET", package)["status"] == "pending"
         assert project.send("designer", "POST", f"{package}/approve")["status"] == "approved"
 
         # The database's own rules have come back too.
-        raised = call(project.tokens["designer"], "PUT", f"{project.path}/quotas/{aster}", {"minimum": 7})
+        quota = f"{project.path}/quotas/{project.aster}"
+        raised = call(project.tokens["designer"], "PUT", quota, {"minimum": 7})
         assert raised[0] == 409, raised
 
 
@@ -78,7 +59,7 @@ def mix_tokens_backups_and_restores():
     draw, dump = random.Random(1), pathlib.Path("backup.dump")
     accounts, issued, working, backups = [], [], {}, []
     for stop in ["restart", "restore", "failed restore"] * 5 + ["restart"]:
-        with Server():
+        with servers():
             steps = ["back up", *draw.choices(["add", "issue", "issue", "back up"], k=6)]
             for step in ["add", "issue", *draw.sample(steps, len(steps))]:
                 if step == "add":

@@ -1,110 +1,18 @@
 #!/usr/bin/env python3
 """Runs two copies of the built server on one database, races them, and sends the largest inputs."""
-import calendar
 import datetime
-import json
-import os
-import subprocess
 import time
-import urllib.error
-import urllib.request
 from concurrent.futures import ThreadPoolExecutor
 
-ADMIN = "the-admin-token-for-this-script"
-PORTS = [int(os.environ["PORT"]), int(os.environ["PORT"]) + 1]
-HTTP = urllib.request.build_opener(urllib.request.ProxyHandler({}))
-
-TODAY = datetime.datetime.now(datetime.timezone.utc).date()
-NEXT_SPRING = f"{TODAY.year + 1}-04-01"
-
-
-def years_after(date, years):
-    year = date.year + years
-    return date.replace(year=year, day=min(date.day, calendar.monthrange(year, date.month)[1]))
-
-
-def call(token, method, path, body=None, copy=0, key=None):
-    request = urllib.request.Request(
-        f"http://127.0.0.1:{PORTS[copy]}{path}",
-        method=method,
-        data=None if body is None else json.dumps(body).encode(),
-        headers={"authorization": f"Bearer {token}", "content-type": "application/json"},
-    )
-    if key:
-        request.add_header("idempotency-key", key)
-    try:
-        reply = HTTP.open(request, timeout=60)
-    except urllib.error.HTTPError as refusal:
-        reply = refusal
-    with reply:
-        return reply.status, json.loads(reply.read() or "null")
-
-
-def ok(*arguments):
-    status, body = call(*arguments)
-    assert 200 <= status < 300, (arguments, status, body)
-    return body
-
-
-def start(copy):
-    settings = {**os.environ, "PORT": str(PORTS[copy]), "ADMIN_TOKEN": ADMIN}
-    with open(f"server{copy}.log", "a") as log:
-        return subprocess.Popen([os.environ["PROGRAM"]], env=settings, stdout=log, stderr=log)
-
-
-def wait_for(copy):
-    deadline = time.monotonic() + 60
-    while time.monotonic() < deadline:
-        try:
-            if call(ADMIN, "GET", "/accounts", None, copy)[0] == 200:
-                return
-        except OSError:
-            pass
-        time.sleep(0.1)
-    raise SystemExit("the server didn't start:\n" + open(f"server{copy}.log").read())
-
-
-class Project:
-    def __init__(self, name, warranty_months=12):
-        self.ids, self.tokens = {}, {}
-        for role in ["designer", "contractor", "owner"]:
-            self.ids[role] = ok(ADMIN, "POST", "/accounts", {"name": name, "role": role})["id"]
-            self.tokens[role] = ok(ADMIN, "POST", f"/accounts/{self.ids[role]}/token")["token"]
-        body = {"name": name, "warranty_months": warranty_months}
-        self.path = "/projects/" + ok(self.tokens["designer"], "POST", "/projects", body)["id"]
-        for role in ["contractor", "owner"]:
-            self.send("designer", "PUT", f"/members/{self.ids[role]}")
-
-    def send(self, role, method, path, body=None):
-        return ok(self.tokens[role], method, self.path + path, body)
-
-    def add(self, path, **body):
-        role = "contractor" if path in ["/requests", "/packages"] else "designer"
-        return self.send(role, "POST", path, body)["id"]
-
-    def add_species(self, name, spread_cm=40):
-        return self.add(
-            "/species", name=name, season_start="01-01", season_end="12-31", spread_cm=spread_cm
-        )
-
-    def covered(self):
-        page = self.send("owner", "GET", "/warranties")
-        items = page["items"]
-        while page.get("next"):
-            page = self.send("owner", "GET", f"/warranties?after={page['next']}")
-            items += page["items"]
-        return items
+from harness import ADMIN, NEXT_SPRING, TODAY, Garden, Project, call, ok, servers, years_after
 
 
 def race_for_a_quota():
     """Each of 120 requests would pass alone, and the quota has room for 45."""
-    project = Project("race")
-    bed = project.add("/beds", name="Border", spacing_cm=60)
-    aster, sedge = project.add_species("Aster"), project.add_species("Sedge")
-    one = {"quantity": 1, "planted_on": NEXT_SPRING}
-    plantings = [project.add("/plantings", bed_id=bed, species_id=aster, **one) for _ in range(120)]
-    project.send("designer", "PUT", f"/quotas/{aster}", {"minimum": 75})
-    requests = [project.add("/requests", planting_id=p, species_id=sedge, **one) for p in plantings]
+    project = Garden("race")
+    plantings = [project.plant_asters(1) for _ in range(120)]
+    project.require_asters(75)
+    requests = [project.ask(planting, 1) for planting in plantings]
 
     def approve(request):
         path = f"{project.path}/requests/{request}/approve"
@@ -121,11 +29,8 @@ def race_for_a_quota():
 
 def race_to_decide():
     """Each of 60 requests is approved, rejected and withdrawn at once."""
-    project = Project("decisions")
-    bed = project.add("/beds", name="Border", spacing_cm=60)
-    aster, sedge = project.add_species("Aster"), project.add_species("Sedge")
-    date = {"planted_on": NEXT_SPRING}
-    asters = project.add("/plantings", bed_id=bed, species_id=aster, quantity=100, **date)
+    project = Garden("decisions")
+    asters = project.plant_asters(100)
     decisions = [
         ("designer", "approve", None),
         ("designer", "reject", {"reason": "Too dull"}),
@@ -135,7 +40,7 @@ def race_to_decide():
     approved = 0
     with ThreadPoolExecutor(3) as pool:
         for turn in range(60):
-            request = project.add("/requests", planting_id=asters, species_id=sedge, quantity=1, **date)
+            request = project.ask(asters, 1)
 
             def decide(place):
                 role, verb, body = decisions[(turn + place) % 3]
@@ -155,21 +60,17 @@ def race_to_decide():
 
 def race_to_delete():
     """Each of 60 plantings is deleted as its request is withdrawn and another is made."""
-    project = Project("mistakes")
-    bed = project.add("/beds", name="Border", spacing_cm=60)
-    aster, sedge = project.add_species("Aster"), project.add_species("Sedge")
-    one = {"quantity": 1, "planted_on": NEXT_SPRING}
+    project = Garden("mistakes")
 
     kept = []
     with ThreadPoolExecutor(3) as pool:
         for turn in range(60):
-            planting = project.add("/plantings", bed_id=bed, species_id=aster, **one)
-            ask = {"planting_id": planting, "species_id": sedge, **one}
-            first = project.add("/requests", **ask)
+            planting = project.plant_asters(1)
+            first = project.ask(planting, 1)
             calls = [
                 ("contractor", "POST", f"/requests/{first}/withdraw", None),
                 ("designer", "DELETE", f"/plantings/{planting}", None),
-                ("contractor", "POST", "/requests", ask),
+                ("contractor", "POST", "/requests", project.swap_body(planting, 1)),
             ]
 
             def send(place):
@@ -187,17 +88,13 @@ def race_to_delete():
 
 def race_packages():
     """Each of 40 packages and 40 lone requests takes two asters, and the quota has room for 25."""
-    project = Project("packages")
-    bed = project.add("/beds", name="Border", spacing_cm=60)
-    aster, sedge = project.add_species("Aster"), project.add_species("Sedge")
-    date = {"planted_on": NEXT_SPRING}
-    asters = project.add("/plantings", bed_id=bed, species_id=aster, quantity=200, **date)
-    project.send("designer", "PUT", f"/quotas/{aster}", {"minimum": 150})
-    swap = {"planting_id": asters, "species_id": sedge, **date}
+    project = Garden("packages")
+    asters = project.plant_asters(200)
+    project.require_asters(150)
     paths = []
     for _ in range(40):
-        paths.append(f"/packages/{project.add('/packages', swaps=[{**swap, 'quantity': 1}] * 2)}")
-        paths.append(f"/requests/{project.add('/requests', quantity=2, **swap)}")
+        paths.append(f"/packages/{project.add('/packages', swaps=[project.swap_body(asters, 1)] * 2)}")
+        paths.append(f"/requests/{project.ask(asters, 2)}")
 
     def approve(place):
         path = f"{project.path}{paths[place]}/approve"
@@ -220,16 +117,13 @@ def race_packages():
 
 def race_to_reschedule():
     """Each of 60 plantings is rescheduled twice as a swap of it is approved."""
-    project = Project("rain")
-    bed = project.add("/beds", name="Border", spacing_cm=60)
-    aster, sedge = project.add_species("Aster"), project.add_species("Sedge")
-    date = {"planted_on": NEXT_SPRING}
+    project = Garden("rain")
     later = [datetime.date(TODAY.year + 1, month, 1) for month in [6, 7]]
 
     with ThreadPoolExecutor(3) as pool:
         for turn in range(60):
-            asters = project.add("/plantings", bed_id=bed, species_id=aster, quantity=10, **date)
-            request = project.add("/requests", planting_id=asters, species_id=sedge, quantity=4, **date)
+            asters = project.plant_asters(10)
+            request = project.ask(asters, 4)
             calls = [(f"/plantings/{asters}/reschedule", {"planted_on": str(day)}) for day in later]
             calls.append((f"/requests/{request}/approve", None))
 
@@ -247,9 +141,8 @@ def race_to_reschedule():
 
 def race_a_new_token():
     """A stolen token adds plantings from 24 connections, until the admin replaces it."""
-    project = Project("theft")
-    bed, aster = project.add("/beds", name="Border", spacing_cm=60), project.add_species("Aster")
-    planting = {"bed_id": bed, "species_id": aster, "quantity": 1, "planted_on": NEXT_SPRING}
+    project = Garden("theft")
+    planting = project.planting_body(1)
 
     def plant_until_refused(thread):
         for _ in range(1000):
@@ -293,15 +186,12 @@ def swap_the_largest_planting_many_times():
 
 def reschedule_a_much_replaced_planting():
     """The cover of 1,000 replacements follows it there and back, through 200 chains of five swaps."""
-    project = Project("slip", warranty_months=1200)
-    bed = project.add("/beds", name="Border", spacing_cm=60)
-    species = [project.add_species(name) for name in ["Aster", "Sedge"]]
-    date = {"planted_on": NEXT_SPRING}
-    first = project.add("/plantings", bed_id=bed, species_id=species[0], quantity=1_000_000, **date)
+    project = Garden("slip", warranty_months=1200)
+    first = project.plant_asters(1_000_000)
     plantings = [first] * 200
-    for turn in range(1, 6):
-        swap = {"species_id": species[turn % 2], "quantity": 5_000, **date}
-        package = project.add("/packages", swaps=[{"planting_id": p, **swap} for p in plantings])
+    for species in [project.sedge, project.aster] * 2 + [project.sedge]:
+        swaps = [project.swap_body(planting, 5_000, species) for planting in plantings]
+        package = project.add("/packages", swaps=swaps)
         approved = project.send("designer", "POST", f"/packages/{package}/approve")
         plantings = [each["replacement_id"] for each in approved["requests"]]
 
@@ -359,10 +249,7 @@ def decide_the_largest_package():
 
 
 if __name__ == "__main__":
-    servers = [start(0), start(1)]
-    try:
-        wait_for(0)
-        wait_for(1)
+    with servers(2):
         race_for_a_quota()
         race_to_decide()
         race_to_delete()
@@ -372,7 +259,3 @@ if __name__ == "__main__":
         swap_the_largest_planting_many_times()
         reschedule_a_much_replaced_planting()
         decide_the_largest_package()
-    finally:
-        for server in servers:
-            server.terminate()
-            server.wait()
