@@ -6,7 +6,8 @@ import ./scenes { Ending, new_garden, new_swap, with_server }
 
 with scenarios
 
-// A project that has been through each kind of change, with requests and packages still to decide.
+// A project whose requests and packages have been approved, rejected and withdrawn, with more of
+// each still to decide. The tests below send the other changes themselves, such as a rescheduling.
 fn set_up_project(name: Str) -> Customer {
   garden = new_garden(name)
   site = garden.site
