@@ -1,4 +1,25 @@
 // The tables, and the rules that the database keeps whichever route writes to them.
+//
+// The steps below are a history, so a later one may undo an earlier one. These are the rules that
+// are in force once they've all run, beside each table's own checks and keys.
+//
+// At every commit:
+// - quota_is_met
+// - planting_has_warranty and warranty_follows_its_dates
+// - request_has_its_planting and plants_are_replaced_once
+// - replacement_was_approved and replacement_is_as_requested_in_kind
+// - replacement_keeps_bed_and_original and replacement_keeps_its_cover
+// - package_is_decided_whole
+//
+// As a replacement is added:
+// - replacement_is_in_season, replacement_fits_its_bed and replacement_is_within_five_years
+// - replacement_is_as_requested_in_date
+//
+// As a replacement's date changes:
+// - replacement_moves_in_season and replacement_moves_within_five_years
+//
+// As a request or a package is updated:
+// - request_is_decided_once and package_is_decided_once
 import server/db
 import server/db_rules
 import server/idempotency_sql
@@ -8,6 +29,13 @@ pub type Migrations {}
 
 // At startup the server runs any of these that it hasn't run before. To change a table, add a step
 // at the end, and never edit one that has run.
+//
+// `ignorable()` doesn't make a step or its rule optional. It only lets `out/deploy back` return to
+// a build from before that step, which then serves with the step still in place. Add it if such a
+// build would still work correctly, as with a rule that it already keeps, or a table that it has no
+// use for.
+// Leave it off if that build would do harm: one from before `add_package_to_request` would take a
+// package's requests for lone ones. Nothing checks the choice, so if in doubt, leave it off.
 pub Migrations is db.Schema {
   steps = [
     db.app_id("a34cdcb91f58d584"),
@@ -165,8 +193,9 @@ pub Migrations is db.Schema {
         """,
     ),
 
-    // These two are only checked as a replacement is added, since a later correction of its species
-    // or its bed undoes no approval. An older build keeps them too.
+    // These two are checked as a replacement is added, and not at every commit, since a later
+    // correction of its species or its bed undoes no approval. `replacement_moves_in_season`,
+    // below, checks the season again if its date changes.
     db_rules.on_insert(
       "replacement_is_in_season",
       "planting",
@@ -190,7 +219,7 @@ pub Migrations is db.Schema {
         """,
     ).ignorable(),
 
-    // These tie a replacement to its request, and to the planting that it replaced.
+    // This ties a replacement to its request.
     db_rules.always(
       "replacement_was_approved",
       "planting",
@@ -199,6 +228,10 @@ pub Migrations is db.Schema {
           where project_id = planting.project_id and replacement_id = planting.id)
         """,
     ).ignorable(),
+
+    // This one is no longer in force. A later step drops it, since it kept a replacement from being
+    // rescheduled. `replacement_is_as_requested_in_kind` and `replacement_is_as_requested_in_date`
+    // took its place.
     db_rules.always(
       "replacement_is_as_requested",
       "request",
@@ -209,6 +242,8 @@ pub Migrations is db.Schema {
               = (request.planting_id, request.species_id, request.quantity, request.planted_on))
         """,
     ).ignorable(),
+
+    // These tie a replacement to the planting that it replaced.
     db_rules.always(
       "replacement_keeps_bed_and_original",
       "planting",
@@ -231,7 +266,8 @@ pub Migrations is db.Schema {
         """,
     ).ignorable(),
 
-    // This is only checked as a replacement is added, so those from before the rule stay.
+    // This is checked as a replacement is added, so those from before the rule stay.
+    // `replacement_moves_within_five_years`, below, checks it again if its date changes.
     db_rules.on_insert(
       "replacement_is_within_five_years",
       "planting",

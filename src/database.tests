@@ -6,10 +6,13 @@ import ./scenes { Garden, items, new_garden, new_swap, set_clock, with_server }
 
 with scenarios
 
-// Sends a statement as a faulty route might, and expects a refusal that has these words.
-fn expect_refused(words: Str, statement: sql.Statement) {
-  expect send(statement) fails e and e.operator_message().contains(words)
+// Sends a statement as a faulty route might, and expects this rule or key to refuse it.
+fn expect_refused(rule: Str, statement: sql.Statement) {
+  expect send(statement) fails e and names(e.operator_message(), rule)
 }
+
+// It has to be the whole name, since one rule's may begin with another's.
+fn names(message: Str, rule: Str) -> Bool { message.split_in(ascii_set(" \"'.,:;()")).has(rule) }
 
 fn send(statement: sql.Statement) {
   with db.Pool = db.new_pool(), db.Db = test_db.of_scene() {
@@ -23,7 +26,8 @@ test "the database refuses writes that break the rules" {
     _ = garden.site.swap(garden.asters, garden.sedge, 4)
     _ = garden.site.set_quota(garden.aster, 5)
 
-    expect_refused("fewer of a required native", "update quota set minimum = 7")
+    expect send("update quota set minimum = 7") fails e
+      and e.operator_message().contains("fewer of a required native")
     expect_refused("planting_has_warranty", "delete from warranty")
     expect_refused("plants_are_replaced_once", "update planting set remaining = quantity")
     expect_refused("request_is_decided_once", "update request set decided_by = 'someone else'")
@@ -43,8 +47,14 @@ test "the database keeps the planting of a request that's pending or approved" {
     )
 
     expect save_approval(Saved {}) succeeds
-    expect_refused("replaced_id", "delete from planting where id = {garden.asters}")
-    expect_refused("replacement_id", "delete from planting where replaced_id is not null")
+    expect_refused(
+      "planting_project_id_replaced_id_fkey",
+      "delete from planting where id = {garden.asters}",
+    )
+    expect_refused(
+      "request_project_id_replacement_id_fkey",
+      "delete from planting where replaced_id is not null",
+    )
   })
 }
 
@@ -83,7 +93,7 @@ fn save_approval(saved: Saved) {
 }
 
 fn expect_approval_refused(rule: Str, saved: Saved) {
-  expect save_approval(saved) fails e and e.operator_message().contains(rule)
+  expect save_approval(saved) fails e and names(e.operator_message(), rule)
 }
 
 // The request is for four sedges in place of asters, on May 1.
@@ -191,12 +201,15 @@ test "the database refuses a replacement that isn't what was asked for" {
       Saved { species_id: garden.fern },
       Saved { quantity: 3 },
       Saved { quantity: 5 },
-      Saved { planted_on: "2027-05-02" },
       Saved { replaced_id: more, original_id: more },
       Saved { replaced_id: none, original_id: none },
     ] {
-      expect_approval_refused("replacement_is_as_requested", saved)
+      expect_approval_refused("replacement_is_as_requested_in_kind", saved)
     }
+
+    expect_approval_refused("replacement_is_as_requested_in_date", Saved {
+      planted_on: "2027-05-02",
+    })
 
     expect_refused(
       "replacement_was_approved",
@@ -250,7 +263,7 @@ test "the database keeps a chain of swaps as it was saved" {
       "update planting set bed_id = {site.add_bed("Pond")} where id = {garden.asters}",
     )
     expect_refused(
-      "replacement_is_as_requested",
+      "replacement_is_as_requested_in_kind",
       "update planting set species_id = {garden.sedge} where id = {last}",
     )
     expect_refused(
@@ -281,7 +294,7 @@ test "the database takes a package's decision once, and only with all of its req
       (2, "bo", 0s, "Never"),
     ] {
       expect save_rejection(last_id, by, delay, reason) fails e
-        and e.operator_message().contains("package_is_decided_whole")
+        and names(e.operator_message(), "package_is_decided_whole")
     }
 
     expect save_rejection(2, "bo", 0s, "No") succeeds
