@@ -38,6 +38,11 @@ pub fn ends_down_chain(
     result.get(first_id) == first_end and every link in links { follows(link, result, months) }
   }
 
+  // No other planting's cover changes.
+  claim every id: Int {
+    if result.has(id) { id == first_id or links.any(link => link.id == id) }
+  }
+
   var ends = Map.of_pairs([(first_id, first_end)])
   for at, link in links {
     invariant if is_oldest_first(first_id, links) {
