@@ -4,6 +4,8 @@ import contextlib
 import datetime
 import json
 import os
+import pathlib
+import re
 import subprocess
 import time
 import urllib.error
@@ -15,6 +17,13 @@ HTTP = urllib.request.build_opener(urllib.request.ProxyHandler({}))
 
 TODAY = datetime.datetime.now(datetime.timezone.utc).date()
 NEXT_SPRING = f"{TODAY.year + 1}-04-01"
+
+
+def readme_blocks(heading, language):
+    """The fenced blocks in that language, under one of README.md's headings."""
+    readme = (pathlib.Path(__file__).parent.parent / "README.md").read_text()
+    section = readme.split(f"\n## {heading}\n")[1].split("\n## ")[0]
+    return re.findall(f"```{language}\n(.*?)```", section, re.DOTALL)
 
 
 def years_after(date, years):

@@ -2,14 +2,11 @@
 """Backs up and restores the built server's database, by the very commands that README.md gives."""
 import pathlib
 import random
-import re
 import subprocess
 
-from harness import ADMIN, Garden, call, ok, servers
+from harness import ADMIN, Garden, call, ok, readme_blocks, servers
 
-README = (pathlib.Path(__file__).parent.parent / "README.md").read_text()
-SECTION = README.split("\n## Backups\n")[1].split("\n## ")[0]
-BACK_UP, RESTORE = re.findall(r"```sh\n(.*?)```", SECTION, re.DOTALL)
+BACK_UP, RESTORE = readme_blocks("Backups", "sh")
 
 LISTS = ["members", "species", "beds", "plantings", "quotas", "requests", "packages", "warranties"]
 
