@@ -33,9 +33,8 @@ pub type Migrations {}
 // `ignorable()` doesn't make a step or its rule optional. It only lets `out/deploy back` return to
 // a build from before that step, which then serves with the step still in place. Add it if such a
 // build would still work correctly, as with a rule that it already keeps, or a table that it has no
-// use for.
-// Leave it off if that build would do harm: one from before `add_package_to_request` would take a
-// package's requests for lone ones. Nothing checks the choice, so if in doubt, leave it off.
+// use for. Leave it off if that build would do harm: one from before `add_package_to_request` would
+// take a package's requests for lone ones. Nothing checks the choice, so if in doubt, leave it off.
 pub Migrations is db.Schema {
   steps = [
     db.app_id("a34cdcb91f58d584"),
